@@ -1,5 +1,5 @@
 // A repeating list of throws that can really be juggled. Jugglers call its numbers a siteswap.
-import ./keyboard { Beats, Key, can_reach, hand_on, lowest_bounce, max_beats }
+import ./keyboard { Beats, Key, can_reach, hand_on, lowest_bounce, max_beats, nearest_in_reach }
 
 pub const max_balls = 7
 pub type Balls = Int where 1 <= it <= max_balls
@@ -79,6 +79,110 @@ pub fn Pattern.throw_on(self, beat: Int) -> Throw { @throws[beat.floor_mod(@thro
 
 // The throws as a juggler writes them, such as "5313".
 pub fn Pattern.numbers(self) -> Text { @throws.map(throw => "{throw.beats}").join("") }
+
+// Whether every throw that's locked in `before` is still in its place in `after`, exactly as it
+// was.
+pub fn keeps_locks(before: [Throw], after: [Throw]) -> Bool {
+  claim result == every slot, throw in before {
+    if throw.is_locked { slot < after.size and after[slot] == throw }
+  }
+
+  for slot, throw in before {
+    if throw.is_locked and after.get(slot) != throw { return false }
+  }
+
+  true
+}
+
+pub fn Pattern.toggle_lock(edit self, slot: Int) {
+  require 0 <= slot < @throws.size
+  spec before = old @throws[slot]
+  claim @throws
+    == (old @throws).with_item_at(slot, Throw { ..before, is_locked: not before.is_locked })
+
+  @throws[slot].is_locked = not @throws[slot].is_locked
+}
+
+pub fn Pattern.can_aim(self, slot: Int, key: Key) -> Bool {
+  throw = @throws.get(slot) else return false
+  throw.bounces() and not throw.is_locked and can_reach(hand_on(slot), throw.beats, key)
+}
+
+// Sends a throw to another key. It does nothing if the throw is locked or can't get there.
+pub fn Pattern.aim(edit self, slot: Int, key: Key) {
+  claim keeps_locks(old @throws, @throws)
+  claim if (old self).can_aim(slot, key) {
+    @throws == (old @throws).with_item_at(slot, Throw { ..old @throws[slot], key })
+  } else {
+    self == old self
+  }
+
+  if @can_aim(slot, key) { @throws[slot].key = key }
+}
+
+// The throw in `slot` and the one `gap` beats after it trade landing times, in every loop.
+pub data Swap { slot: Int, gap: Int } where 0 <= slot < max_length and 1 <= gap <= max_beats
+
+pub fn Pattern.partner(self, swap: Swap) -> Int { (swap.slot + swap.gap) % @throws.size }
+
+pub fn Pattern.can_swap(self, swap: Swap) -> Bool {
+  if swap.slot >= @throws.size or @partner(swap) == swap.slot { return false }
+  (early, late) = (@throws[swap.slot], @throws[@partner(swap)])
+  if early.is_locked or late.is_locked { return false }
+
+  // The later throw can't land before it's made, and the earlier one mustn't go too high.
+  early.beats >= swap.gap and late.beats + swap.gap <= @highest
+}
+
+// Nothing here tests the new pattern. The proof shows that it keeps all of Pattern's rules.
+pub fn Pattern.swapped(self, swap: Swap) -> Pattern {
+  require @can_swap(swap)
+  spec first = swap.slot
+  spec second = @partner(swap)
+  claim result.balls == @balls and result.highest == @highest and result.length() == @length()
+  claim result.throws[first].beats == swap.gap + @throws[second].beats
+  claim swap.gap + result.throws[second].beats == @throws[first].beats
+  claim every slot, throw in @throws {
+    slot == first or slot == second or result.throws[slot] == throw
+  }
+
+  claim keeps_locks(@throws, result.throws)
+
+  (early, late) = (swap.slot, @partner(swap))
+  var throws = @throws
+  throws[early] = rethrown(@throws[early], early, @throws[late].beats + swap.gap)
+  throws[late] = rethrown(@throws[late], late, @throws[early].beats - swap.gap)
+  Pattern { balls: @balls, highest: @highest, throws }
+}
+
+// A throw takes its key along to its new height, if it can still reach it.
+fn rethrown(throw: Throw, slot: Int, beats: Beats) -> Throw {
+  Throw { beats, key: nearest_in_reach(hand_on(slot), beats, throw.key) }
+}
+
+// Every swap that leaves the locked throws alone and stays under the highest throw.
+pub fn Pattern.swaps(self) -> List<Swap> {
+  claim every swap in result { @can_swap(swap) }
+  claim every swap: Swap {
+    if @can_swap(swap) { result.has(swap) }
+  }
+
+  var swaps = List<Swap>()
+  for slot in 0..@length() {
+    invariant every other: Swap { swaps.has(other) == (@can_swap(other) and other.slot < slot) }
+
+    for gap in 1..=max_beats {
+      invariant every other: Swap {
+        swaps.has(other) == (@can_swap(other) and (other.slot, other.gap) < (slot, gap))
+      }
+
+      swap = Swap { slot, gap }
+      if @can_swap(swap) { swaps.push(swap) }
+    }
+  }
+
+  swaps
+}
 
 // The rule about one loop is enough for ever: throws on different beats, however many loops apart,
 // never come down together.

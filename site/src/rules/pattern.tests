@@ -25,3 +25,36 @@ test "the loop repeats in both directions" {
   pattern = pattern_of("7531")
   expect [-5, -1, 0, 4, 6].map(beat => pattern.throw_on(beat).beats) == [1, 1, 7, 7, 3]
 }
+
+test "a swap trades two landing times" {
+  cascade = pattern_of("3333")
+  expect cascade.swapped(Swap { slot: 0, gap: 1 }).numbers() == "4233"
+  expect cascade.swapped(Swap { slot: 0, gap: 2 }).numbers() == "5313"
+  expect cascade.swapped(Swap { slot: 3, gap: 3 }).numbers() == "3306"
+}
+
+test "a swap can reach into a later loop" {
+  expect pattern_of("5555").swapped(Swap { slot: 0, gap: 3 }).numbers() == "8552"
+  expect pattern_of("7333").swapped(Swap { slot: 0, gap: 5 }).numbers() == "8233"
+}
+
+test "a throw that's made lower gives up a key that it can't reach any more" {
+  pattern = pattern_of("7333", keys: [0, 8, 6, 8]).swapped(Swap { slot: 0, gap: 1 })
+  expect pattern.numbers() == "4633"
+  expect pattern.throws.map(throw => throw.key) == [2, 8, 6, 8]
+}
+
+test "no swap touches a lock or passes the highest throw" {
+  var pattern = pattern_of("3333", highest: 4)
+  expect pattern.swaps().size == 4
+  pattern.toggle_lock(1)
+  expect pattern.swaps().map(swap => pattern.swapped(swap).numbers()) == ["3342", "2334"]
+  expect pattern_of("3333", highest: 3).swaps().is_empty()
+}
+
+test "only an unlocked bounce can be aimed, and only within its reach" {
+  var pattern = pattern_of("5313")
+  pattern.toggle_lock(3)
+  for (slot, key) in [(0, 1), (1, 4), (2, 6), (3, 9), (4, 7)] { pattern.aim(slot, key) }
+  expect pattern.throws.map(throw => throw.key) == [1, 7, 7, 7]
+}
