@@ -1,0 +1,40 @@
+// The tune that a pattern's bounces play. Its time is counted in ticks, which are half beats.
+import ./keyboard { Beats, Key, lowest_bounce }
+import ./pattern { Pattern }
+
+pub const ticks_per_beat = 2
+
+// A throw this high rebounds for longer, so it strikes off the beat and gives the tune its lilt.
+pub const lowest_offbeat = 7
+
+// How many ticks after a throw its ball strikes. That's counted back from the landing, so throws
+// that trade landing times trade places in the tune.
+pub fn strike_delay(beats: Beats) -> Int {
+  require beats >= lowest_bounce
+  claim 0 < result < beats * ticks_per_beat - 1
+
+  rebound = if beats >= lowest_offbeat { 5 } else { 4 }
+  beats * ticks_per_beat - rebound
+}
+
+pub fn ticks_in_loop(pattern: Pattern) -> Int { pattern.length() * ticks_per_beat }
+
+// The tick is counted from the start of the loop, and the slot is that of the throw which plays it.
+pub data Note { tick: Int, key: Key, slot: Int, beats: Beats }
+
+// One loop's notes, in the order that they're heard.
+pub fn notes(pattern: Pattern) -> List<Note> {
+  var found = List<Note>()
+  for slot, throw in pattern.throws {
+    if not throw.bounces() { continue }
+    tick = (slot * ticks_per_beat + strike_delay(throw.beats)) % ticks_in_loop(pattern)
+    found.push(Note { tick, key: throw.key, slot, beats: throw.beats })
+  }
+
+  found.sorted_by(note => note.tick)
+}
+
+// What's heard, and when, whichever throws play it.
+pub fn melody(pattern: Pattern) -> List<(Int, Key)> {
+  notes(pattern).map(note => (note.tick, note.key))
+}
