@@ -1,0 +1,84 @@
+// Grows a new pattern around the throws that are locked.
+import random { Rng }
+import ./composer { compose }
+import ./keyboard { Beats, hand_on }
+import ./pattern { Balls, Highest, Length, Pattern, Throw, keeps_locks, landing_slot }
+
+// What the juggler asks for.
+pub data Recipe { balls: Balls, highest: Highest, length: Length }
+
+pub fn recipe_of(pattern: Pattern) -> Recipe {
+  Recipe { balls: pattern.balls, highest: pattern.highest, length: pattern.length() }
+}
+
+// This is enough for a pattern of any length to forget the plain one that it began as.
+const swaps_per_growth = 120
+
+// Gives none if the recipe can't be juggled around the locks.
+pub fn regrow(current: Pattern, recipe: Recipe, edit rng: Rng) -> Pattern? {
+  claim if result is some(grown) {
+    recipe_of(grown) == recipe and keeps_locks(current.throws, grown.throws)
+  }
+
+  var wanderer = try flattest(current.throws, recipe)
+  var best = wanderer, best_interest = Int.min_value()
+  for _ in 0..swaps_per_growth {
+    swap = rng.choice(wanderer.swaps()) else break
+    wanderer = wanderer.swapped(swap)
+
+    // The noise stops a short loop from always growing into the same few patterns.
+    interest = interest_of(wanderer) + rng.below(8)
+    if interest > best_interest and wanderer.numbers() != current.numbers() {
+      (best, best_interest) = (wanderer, interest)
+    }
+  }
+
+  compose(best, edit rng)
+}
+
+// A good pattern goes as high as it may, has many kinds of throw, and leaves few gaps in the tune.
+fn interest_of(pattern: Pattern) -> Int {
+  heights = pattern.throws.map(throw => throw.beats)
+  peak = if heights.has(pattern.highest) { 12 } else { 0 }
+  rests = pattern.throws.count(throw => not throw.bounces())
+  empty_hands = heights.count(beats => beats == 0)
+  peak + 2 * Set.of(heights).size - 3 * (rests - pattern.length() / 5).abs() - 2 * empty_hands
+}
+
+pub fn can_grow(current: Pattern, recipe: Recipe) -> Bool {
+  flattest(current.throws, recipe) is not none
+}
+
+// The plainest pattern that keeps the locks: its free throws take the free landings in order. Any
+// other has throws that overtake each other, and so needs a higher one and a lower one. So if this
+// doesn't fit the recipe, nothing does.
+fn flattest(earlier: [Throw], recipe: Recipe) -> Pattern? {
+  claim if result is some(made) {
+    recipe_of(made) == recipe and keeps_locks(earlier, made.throws)
+  }
+
+  length = recipe.length
+  var throws = List.filled_by(length, slot => locked_or_blank(earlier, slot))
+  slots = List.filled_by(length, slot => slot)
+  free_slots = slots.filter(slot => not throws[slot].is_locked)
+  free_landings = slots.filter(landing => {
+    not slots.any(slot => throws[slot].is_locked and landing_slot(throws, slot) == landing)
+  })
+
+  // Moving each free throw on to the next free landing adds exactly one ball.
+  unshifted = throws.sum(throw => throw.beats) + free_landings.sum() - free_slots.sum()
+  shift = recipe.balls - unshifted / length
+  for index, slot in free_slots {
+    loops_later = (index + shift).floor_div(free_landings.size)
+    landing = free_landings[(index + shift).floor_mod(free_landings.size)] + loops_later * length
+    throws[slot].beats = try Beats.of(landing - slot)
+  }
+
+  if throws.size != length or not keeps_locks(earlier, throws) { return none }
+  Pattern.of(recipe.balls, recipe.highest, throws)
+}
+
+fn locked_or_blank(earlier: [Throw], slot: Int) -> Throw {
+  if earlier.get(slot) is some(throw) and throw.is_locked { return throw }
+  Throw { beats: 0, key: hand_on(slot).key_below }
+}
