@@ -149,7 +149,7 @@ pub fn Pattern.swapped(self, swap: Swap) -> Pattern {
   claim keeps_locks(@throws, result.throws)
 
   (early, late) = (swap.slot, @partner(swap))
-  var throws = @throws
+  var throws = copy @throws
   throws[early] = rethrown(@throws[early], early, @throws[late].beats + swap.gap)
   throws[late] = rethrown(@throws[late], late, @throws[early].beats - swap.gap)
   Pattern { balls: @balls, highest: @highest, throws }

@@ -1,0 +1,64 @@
+import random
+import ./growth { Recipe, regrow }
+import ./pattern { Balls, Length }
+import ./samples { pattern_of }
+import ./tune { melody, ticks_in_loop }
+
+// Plays one loop from its start, and gives what was heard, as `melody` does.
+fn hear_loop(edit show: Performance, pattern: Pattern) -> List<(Int, Key)> {
+  ticks = ticks_in_loop(pattern)
+  while (show.tick + 1) % ticks != 0 { _ = show.step(pattern) }
+  var heard = List<(Int, Key)>()
+  for tick in 0..ticks {
+    if show.step(pattern) is some(flight) { heard.push((tick, flight.key)) }
+  }
+
+  heard
+}
+
+fn any_pattern(balls: Balls, length: Length, seed: u8) -> Pattern {
+  var rng = random.new(seed)
+  regrow(pattern_of("3333"), Recipe { balls, highest: 9, length }, edit rng) else panic("it grows")
+}
+
+test "the balls in play are those that have been thrown and haven't landed" {
+  expect Performance(pattern_of("531531"), 2).flights.map(it => (it.thrown, it.beats))
+    == [(-3, 5), (0, 5), (1, 3)]
+}
+
+test "a performance has its pattern's balls, and plays its tune" (
+  balls: Balls,
+  length: Length,
+  seed: u8,
+  start: u8,
+) {
+  pattern = any_pattern(balls, length, seed)
+  var show = Performance(pattern, start)
+  expect show.flights.size == balls
+  expect hear_loop(edit show, pattern) == melody(pattern)
+}
+
+test "after any change of pattern, the juggler is in the new one within eighteen beats" (
+  balls: Balls,
+  lengths: (Length, Length),
+  seeds: (u8, u8),
+  start: u8,
+) {
+  next = any_pattern(balls, lengths.1, seeds.1)
+  var show = Performance(any_pattern(balls, lengths.0, seeds.0), start)
+  for _ in 0..18 * ticks_per_beat { _ = show.step(next) }
+  expect show.follows(next)
+  expect hear_loop(edit show, next) == melody(next)
+}
+
+test "going from a cascade to a shower takes one throw that is in neither" {
+  shower = pattern_of("5151")
+  var show = Performance(pattern_of("3333"), 6)
+  var thrown = List<Int>()
+  for beat in 4..10 {
+    for _ in 0..ticks_per_beat { _ = show.step(shower) }
+    thrown.extend(show.flights.filter(it => it.thrown == beat).map(it => Int(it.beats)))
+  }
+
+  expect thrown == [5, 2, 5, 1, 5, 1]
+}
