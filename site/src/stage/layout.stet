@@ -18,6 +18,8 @@ const black_key_depth = 0.55
 
 pub data Point { x: F64, y: F64 }
 
+pub fn Point.moved(self, right: F64, down: F64) -> Point { Point { x: @x + right, y: @y + down } }
+
 pub fn mix(from: F64, to: F64, part: F64) -> F64 { from + (to - from) * part }
 
 // `across` counts white keys from the middle of the first, and `depth` goes from 0 at the back of
