@@ -1,5 +1,14 @@
+import widgets/toasts
+import ./sound/speaker { Speaker, WebSpeaker }
+import ./stage/projector { CanvasProjector, Projector }
+import ./state/player
 import ./state/studio
 import ./views/stage { Stage }
+
+with Projector = CanvasProjector {}, Speaker = WebSpeaker {}
+
+// Nothing but a ball's strike makes a note, as `advance` claims.
+claim never uses Speaker.play except [player.advance]
 
 view Page() {
   <main class="page dark mood-{studio.piece.mood.name}">
@@ -10,5 +19,6 @@ view Page() {
     <div class="show">
       <Stage/>
     </div>
+    <toasts.ToastList/>
   </main>
 }

@@ -19,6 +19,7 @@ fn lit_keys(tab: BrowserTab) -> List<Int> {
 
 test "the keys light up as the opening tune's balls hit them, and Pause holds them there" {
   tab = open_tab("/")
+  tab.set_frame_rate(12)
 
   // At 200 beats a minute, G4 is struck at 0.9 seconds and A5 at 1.2.
   wait(1s)

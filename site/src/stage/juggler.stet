@@ -14,7 +14,7 @@ const ink = "#1f1a2b"
 const ground = 428.0
 
 pub fn paint_juggler(pen: Pen, scene: Scene) {
-  costume = hsl(lighting(scene.piece.mood).curtain, 68, 46)
+  costume = hsl(lighting(scene.mood).curtain, 68, 46)
   neck = Point { x: middle + 2.5 * (pi * scene.time).sin(), y: 238.0 + (tau * scene.time).cos() }
   fill_oval(pen, Point { x: middle, y: ground + 2.0 }, 56.0, 7.0, "rgb(0 0 0 / 0.4)")
   for side in [-1.0, 1.0] { paint_leg(pen, side) }

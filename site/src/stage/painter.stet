@@ -14,11 +14,11 @@ pub fn paint(pen: Pen, scene: Scene) {
   pen.set_transform(scale, 0, 0, scale, 0, 0)
   pen.line_cap = :round
   pen.line_join = :round
-  paint_room(pen, lighting(scene.piece.mood))
+  paint_room(pen, lighting(scene.mood))
   paint_bunting(pen, scene)
   paint_juggler(pen, scene)
-  paint_keyboard(pen, scene.piece.mood, scene.echoes())
-  for echo in scene.echoes() { paint_echo(pen, scene.piece.mood, echo) }
+  paint_keyboard(pen, scene.mood, scene.echoes())
+  for echo in scene.echoes() { paint_echo(pen, scene.mood, echo) }
   for ball, flight in scene.flights { paint_trail(pen, scene, ball, flight) }
   for ball, flight in scene.flights { paint_ball(pen, scene, ball, flight) }
 }

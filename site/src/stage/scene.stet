@@ -1,15 +1,14 @@
 // All that one frame of the stage shows.
-import ../rules/keyboard { Key }
+import ../rules/keyboard { Beats, Key }
 import ../rules/mood { Mood }
 import ../rules/performance { Flight }
-import ../rules/piece { Piece }
 import ./layout { Point }
 import ./motion { ball_at, in_beats }
 
-pub data Scene { piece: Piece, flights: List<Flight>, time: F64, gravity: F64 }
+pub data Scene { mood: Mood, numbers: List<Beats>, flights: List<Flight>, time: F64, gravity: F64 }
 
 pub fn Scene.ball(self, flight: Flight, beats_ago: F64 = 0.0) -> Point {
-  ball_at(flight, max(@time - beats_ago, F64(flight.thrown)), @piece.mood, @gravity)
+  ball_at(flight, max(@time - beats_ago, F64(flight.thrown)), @mood, @gravity)
 }
 
 // What's left of a strike. Its age goes from 0 to 1 as the ball comes back up.

@@ -56,12 +56,12 @@ fn on_string(x: F64) -> Point {
 
 // A flag for each throw, which lights up on its beat.
 pub fn paint_bunting(pen: Pen, scene: Scene) {
-  (throws, lamp) = (scene.piece.pattern.throws, lighting(scene.piece.mood).lamp)
+  (numbers, lamp) = (scene.numbers, lighting(scene.mood).lamp)
   string = List.filled_by(25, step => on_string(F64(step) * width / 24.0))
   stroke_line(pen, string, 1.5, hsl(lamp, 40, 70, alpha: 0.5))
-  for slot, throw in throws {
-    x = middle + (F64(slot) - F64(throws.size - 1) / 2.0) * 41.0
-    since_throw = (scene.time - F64(slot)).floor_mod(F64(throws.size))
+  for slot, number in numbers {
+    x = middle + (F64(slot) - F64(numbers.size - 1) / 2.0) * 41.0
+    since_throw = (scene.time - F64(slot)).floor_mod(F64(numbers.size))
     is_lit = since_throw < 1.0
     top = on_string(x).y
     flag = [
@@ -73,6 +73,6 @@ pub fn paint_bunting(pen: Pen, scene: Scene) {
     ]
     fill_shape(pen, flag, if is_lit { hsl(lamp, 95, 68) } else { hsl(lamp, 45, 60, alpha: 0.2) })
     ink = if is_lit { "#1c1420" } else { hsl(lamp, 60, 86) }
-    write(pen, "{throw.beats}", Point { x, y: top + 19.0 }, 21, ink)
+    write(pen, "{number}", Point { x, y: top + 19.0 }, 21, ink)
   }
 }

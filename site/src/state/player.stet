@@ -1,12 +1,16 @@
 // Keeps the performance moving in time.
+import widgets/toasts
 import ../rules/performance { Performance }
+import ../rules/piece { Piece }
 import ../rules/tune { ticks_per_beat }
+import ../sound/speaker { Speaker }
 import ../stage/layout { mix }
 import ../stage/motion { gravity_for }
 import ../stage/scene { Scene }
 import ./studio
 
 pub var is_playing = not Window.matches_media("(prefers-reduced-motion: reduce)")
+pub var has_sound = false
 var performance = Performance(studio.pattern, 0)
 
 // How far it is from the performance's tick to the next, from 0 to 1.
@@ -17,7 +21,8 @@ var gravity = gravity_for(studio.pattern.highest)
 pub live time = (F64(@performance.tick) + @part_of_tick) / F64(ticks_per_beat)
 
 pub live scene = Scene {
-  piece: studio.piece,
+  mood: studio.piece.mood,
+  numbers: studio.pattern.throws.map(throw => throw.beats),
   flights: @performance.flights,
   time: @time,
   gravity: @gravity,
@@ -25,25 +30,43 @@ pub live scene = Scene {
 
 pub fn toggle_playing() { @is_playing = not @is_playing }
 
+pub fn toggle_sound() {
+  if @has_sound { @has_sound = false } else { play_aloud() }
+}
+
+pub fn play_aloud() {
+  @has_sound = Speaker.wake()
+  @is_playing = true
+  if not @has_sound { toasts.show("This browser can’t make sound.", kind: :error) }
+}
+
 // A hidden tab gets no frames. The show waits for it, and doesn't rush to catch up.
 const longest_frame_seconds = 0.1
 
 task perform {
   run while @is_playing
 
-  var last_frame = await Window.next_frame()
+  var last_frame = await Window.next_frame() / 1000.0
   loop {
-    now = await Window.next_frame()
-    advance(min((now - last_frame) / 1000.0, longest_frame_seconds))
+    now = await Window.next_frame() / 1000.0
+    advance(min(now - last_frame, longest_frame_seconds), now)
     last_frame = now
   }
 }
 
-fn advance(seconds: F64) {
-  @gravity = mix(@gravity, gravity_for(studio.pattern.highest), seconds * 2.0)
-  @part_of_tick += seconds / studio.piece.tempo.tick_seconds()
+pub fn advance(seconds: F64, now: F64) {
+  // A note sounds only when a ball hits a key, and it's that key's note.
+  claim before Speaker.play(_, key, _, _) {
+    last Performance.step returned some(ball) and ball.key == key
+  }
+
+  Piece { pattern, mood, tempo } = studio.piece
+  @gravity = mix(@gravity, gravity_for(pattern.highest), seconds * 2.0)
+  @part_of_tick += seconds / tempo.tick_seconds()
   while @part_of_tick >= 1.0 {
     @part_of_tick -= 1.0
-    _ = @performance.step(studio.pattern)
+    struck = @performance.step(pattern) else continue
+    struck_at = now - @part_of_tick * tempo.tick_seconds()
+    if @has_sound { Speaker.play(mood, struck.key, struck.beats, struck_at) }
   }
 }

@@ -1,17 +1,15 @@
 // The stage, and the buttons that run the show.
-import browser
 import icons { Icon }
-import ../stage/painter { paint }
+import ../stage/projector { Projector }
 import ../state/player
 import ../state/studio
 
 pub view Stage() {
-  var pen: CanvasRenderingContext2D? = none
-
   task repaint {
-    restart on @pen, player.scene
+    restart on player.scene
 
-    if @pen is some(pen) { paint(pen, player.scene) }
+    await next_draw()
+    Projector.show(player.scene)
   }
 
   <section class="stage" aria-label="Stage">
@@ -21,12 +19,15 @@ pub view Stage() {
       height="900"
       role="img"
       aria-label="A juggler bounces {studio.pattern.balls.with_noun("ball", "balls")} off a floor keyboard"
-      on.mount={@pen = element.get_context("2d")}
     ></canvas>
     <div class="transport">
       <button on.click={player.toggle_playing()}>
         <Icon name={if player.is_playing { icons.pause } else { icons.play }}/>
         if player.is_playing { "Pause" } else { "Play" }
+      </button>
+      <button class.primary={not player.has_sound} on.click={player.toggle_sound()}>
+        <Icon name={if player.has_sound { icons.volume_x } else { icons.volume_2 }}/>
+        if player.has_sound { "Mute" } else { "Hear the tune" }
       </button>
     </div>
   </section>

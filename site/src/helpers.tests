@@ -1,0 +1,28 @@
+// What the page tests share.
+import ./rules/keyboard { Beats, Key }
+import ./rules/mood { Mood }
+import ./sound/speaker { Speaker }
+import ./stage/projector { Projector }
+import ./stage/scene { Scene }
+
+pub data DarkProjector {}
+
+pub DarkProjector is Projector {
+  fn show(self, _scene: Scene) {}
+}
+
+pub fn last_scene() -> Scene {
+  Projector.show.calls.last()?.args.scene else panic("nothing has been shown")
+}
+
+pub data QuietSpeaker {}
+
+pub QuietSpeaker is Speaker {
+  fn wake(self) -> Bool { true }
+  fn play(self, _mood: Mood, _key: Key, _beats: Beats, _struck_at: F64) {}
+}
+
+// The names of all the notes that have been played.
+pub fn heard() -> List<Text> {
+  Speaker.play.calls.map(call => call.args.mood.note_name(call.args.key))
+}
