@@ -48,6 +48,11 @@
   background: var(--card);
 }
 
+.workshop {
+  display: grid;
+  gap: 1.25rem;
+}
+
 @media (max-width: 60rem) {
   .page {
     grid-template-columns: minmax(0, 1fr);

@@ -3,6 +3,7 @@ import ./sound/speaker { Speaker, WebSpeaker }
 import ./stage/projector { CanvasProjector, Projector }
 import ./state/player
 import ./state/studio
+import ./views/settings { Settings }
 import ./views/stage { Stage }
 
 with Projector = CanvasProjector {}, Speaker = WebSpeaker {}
@@ -19,6 +20,9 @@ view Page() {
     <div class="show">
       <Stage/>
     </div>
+    <aside class="workshop">
+      <Settings/>
+    </aside>
     <toasts.ToastList/>
   </main>
 }

@@ -22,6 +22,9 @@ pub QuietSpeaker is Speaker {
   fn play(self, _mood: Mood, _key: Key, _beats: Beats, _struck_at: F64) {}
 }
 
+// The throws on the stage's bunting.
+pub fn shown_numbers() -> Text { last_scene().numbers.map(number => "{number}").join("") }
+
 // The names of all the notes that have been played.
 pub fn heard() -> List<Text> {
   Speaker.play.calls.map(call => call.args.mood.note_name(call.args.key))

@@ -11,6 +11,11 @@ pub fn recipe_of(pattern: Pattern) -> Recipe {
   Recipe { balls: pattern.balls, highest: pattern.highest, length: pattern.length() }
 }
 
+// Throws average to the number of balls, so more balls need room above that if they're to vary.
+pub fn Recipe.with_balls(self, balls: Balls) -> Recipe {
+  Recipe { ..self, balls, highest: if @highest > balls { @highest } else { balls + 2 } }
+}
+
 // This is enough for a pattern of any length to forget the plain one that it began as.
 const swaps_per_growth = 120
 

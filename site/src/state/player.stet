@@ -40,6 +40,16 @@ pub fn play_aloud() {
   if not @has_sound { toasts.show("This browser can’t make sound.", kind: :error) }
 }
 
+// While the show goes on, the juggler works her own way into a new pattern. She can't do that if
+// she's paused, or has the wrong number of balls.
+task join_pattern {
+  restart on studio.pattern
+
+  if @is_playing and @performance.flights.size == studio.pattern.balls { return }
+  @performance = Performance(studio.pattern, @performance.tick)
+  @gravity = gravity_for(studio.pattern.highest)
+}
+
 // A hidden tab gets no frames. The show waits for it, and doesn't rush to catch up.
 const longest_frame_seconds = 0.1
 

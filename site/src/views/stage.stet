@@ -29,6 +29,12 @@ pub view Stage() {
         <Icon name={if player.has_sound { icons.volume_x } else { icons.volume_2 }}/>
         if player.has_sound { "Mute" } else { "Hear the tune" }
       </button>
+      <button class="ghost end" disabled={not studio.can_undo} on.click={studio.step_back()}>
+        <Icon name={icons.undo_2}/>"Undo"
+      </button>
+      <button class="ghost" disabled={not studio.can_redo} on.click={studio.step_forward()}>
+        <Icon name={icons.redo_2}/>"Redo"
+      </button>
     </div>
   </section>
 }

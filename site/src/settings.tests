@@ -1,0 +1,71 @@
+import test_tabs { BrowserTab, css, open_tab, wait }
+import ./helpers { DarkProjector, QuietSpeaker, heard, last_scene, shown_numbers }
+import ./sound/speaker { Speaker }
+import ./stage/projector { Projector }
+
+with test_tabs, Projector = DarkProjector {}, Speaker = QuietSpeaker {}
+
+fn chosen(tab: BrowserTab) -> Text { tab.texts(css(".settings [aria-pressed=true]")).join(" ") }
+
+test "the pattern grows to the balls, the highest throw and the length that are chosen" {
+  tab = open_tab("/")
+  expect chosen(tab) == "4 7 12 Sunny Lively"
+  for choice in ["3 balls", "Throws up to 6", "8 beats"] { tab.click(choice) }
+  expect chosen(tab) == "3 6 8 Sunny Lively"
+  scene = last_scene()
+  expect (scene.numbers.size, scene.numbers.sum(), scene.numbers.max()) == (8, 24, some(6))
+  expect scene.flights.size == 3
+}
+
+test "more balls raise the highest throw, which can't then go under them" {
+  tab = open_tab("/")
+  tab.click("7 balls")
+  expect chosen(tab) == "7 9 12 Sunny Lively"
+  expect tab.is_disabled("Throws up to 6") and tab.is_enabled("Throws up to 7")
+  tab.click("Throws up to 7")
+  expect shown_numbers() == "777777777777"
+}
+
+test "choosing what's already chosen changes nothing" {
+  tab = open_tab("/")
+  for choice in ["4 balls", "Throws up to 7", "12 beats", "Sunny", "Lively"] { tab.click(choice) }
+  expect shown_numbers() == "753163353453" and tab.is_disabled("Undo")
+}
+
+test "Regrow makes another pattern, and Undo and Redo go between the two" {
+  tab = open_tab("/")
+  tab.click("Regrow")
+  grown = shown_numbers()
+  expect grown != "753163353453" and chosen(tab) == "4 7 12 Sunny Lively"
+  tab.click("Undo")
+  expect shown_numbers() == "753163353453" and tab.is_disabled("Undo")
+  tab.click("Redo")
+  expect shown_numbers() == grown and tab.is_disabled("Redo")
+}
+
+test "regrowing in mid-show leaves every ball where it is" {
+  tab = open_tab("/")
+  wait(1s)
+  before = last_scene()
+  tab.click("Regrow")
+  expect (last_scene().flights, last_scene().time) == (before.flights, before.time)
+}
+
+test "regrowing while paused shows the new pattern's throws at once" {
+  tab = open_tab("/")
+  tab.click("Pause")
+  tab.click("Regrow")
+  scene = last_scene()
+  expect scene.flights.all(flight => flight.beats == scene.numbers[flight.thrown.floor_mod(12)])
+}
+
+test "a mood retunes the same tune, and a tempo changes its pace" {
+  tab = open_tab("/")
+  for choice in ["Wistful", "Easy", "Hear the tune"] { tab.click(choice) }
+  expect tab.texts(css(".scale")) == ["C minor"]
+
+  // A loop of 12 beats takes 4.8 seconds, and the second one's first note comes just after that.
+  wait(4700ms)
+  expect heard().join(" ") == "E♭5 G4 A♭5 F5 C5 A♭4 D4 G4 B♭4 D5"
+  expect shown_numbers() == "753163353453"
+}
