@@ -32,7 +32,6 @@
 .masthead {
   display: flex;
   flex-wrap: wrap;
-  grid-column: 1 / -1;
   gap: 0 1rem;
   align-items: baseline;
 

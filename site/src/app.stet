@@ -1,10 +1,13 @@
 import widgets/toasts
+import widgets/tooltips
 import ./sound/speaker { Speaker, WebSpeaker }
 import ./stage/projector { CanvasProjector, Projector }
 import ./state/player
 import ./state/studio
+import ./views/score { Score }
 import ./views/settings { Settings }
 import ./views/stage { Stage }
+import ./views/toolbar { Toolbar }
 
 with Projector = CanvasProjector {}, Speaker = WebSpeaker {}
 
@@ -17,12 +20,15 @@ view Page() {
       <h1>"The Juggler’s Piano"</h1>
       <p class="muted">"Real juggling patterns, whose bounces play a tune."</p>
     </header>
+    <Toolbar/>
     <div class="show">
       <Stage/>
+      <Score/>
     </div>
     <aside class="workshop">
       <Settings/>
     </aside>
+    <tooltips.Tooltips/>
     <toasts.ToastList/>
   </main>
 }

@@ -1,4 +1,5 @@
 // What the page tests share.
+import test_tabs { BrowserTab, css }
 import ./rules/keyboard { Beats, Key }
 import ./rules/mood { Mood }
 import ./sound/speaker { Speaker }
@@ -21,6 +22,9 @@ pub QuietSpeaker is Speaker {
   fn wake(self) -> Bool { true }
   fn play(self, _mood: Mood, _key: Key, _beats: Beats, _struck_at: F64) {}
 }
+
+// The throws in the score.
+pub fn numbers(tab: BrowserTab) -> Text { tab.texts(css(".throw")).join("") }
 
 // The throws on the stage's bunting.
 pub fn shown_numbers() -> Text { last_scene().numbers.map(number => "{number}").join("") }

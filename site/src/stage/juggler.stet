@@ -17,6 +17,7 @@ pub fn paint_juggler(pen: Pen, scene: Scene) {
   costume = hsl(lighting(scene.mood).curtain, 68, 46)
   neck = Point { x: middle + 2.5 * (pi * scene.time).sin(), y: 238.0 + (tau * scene.time).cos() }
   fill_oval(pen, Point { x: middle, y: ground + 2.0 }, 56.0, 7.0, "rgb(0 0 0 / 0.4)")
+  fill_oval(pen, Point { x: middle, y: 328.0 }, 22.0, 20.0, ink)
   for side in [-1.0, 1.0] { paint_leg(pen, side) }
   paint_body(pen, neck, costume)
   paint_head(pen, neck.moved(0.0, -28.0), gaze(scene), costume)

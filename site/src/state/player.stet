@@ -17,6 +17,8 @@ var performance = Performance(studio.pattern, 0)
 var part_of_tick = 0.0
 var gravity = gravity_for(studio.pattern.highest)
 
+pub live tick = @performance.tick
+
 // In beats.
 pub live time = (F64(@performance.tick) + @part_of_tick) / F64(ticks_per_beat)
 

@@ -9,16 +9,52 @@ pub var piece = opening()
 pub live pattern = @piece.pattern
 pub live recipe = recipe_of(@pattern)
 
+pub live has_locks = @pattern.throws.any(throw => throw.is_locked)
+
+// The slot of the throw that's being looked at.
+pub var selected: Int? = none
+
 var history = undo.History<Piece>.new()
 pub live can_undo = @history.can_undo()
 pub live can_redo = @history.can_redo()
 
 fn change_to(take next: Piece) {
   if next != @piece { @history.record(replace(edit @piece, next)) }
+  drop_lost_selection()
 }
 
-pub fn step_back() { @history.undo(edit @piece) }
-pub fn step_forward() { @history.redo(edit @piece) }
+pub fn step_back() {
+  @history.undo(edit @piece)
+  drop_lost_selection()
+}
+
+pub fn step_forward() {
+  @history.redo(edit @piece)
+  drop_lost_selection()
+}
+
+fn drop_lost_selection() {
+  if @selected is some(slot) and slot >= @pattern.length() { @selected = none }
+}
+
+pub fn toggle_selected(slot: Int) {
+  @selected = if @selected == slot { none } else { slot }
+}
+
+pub fn toggle_lock(slot: Int) {
+  var next = @piece
+  next.pattern.toggle_lock(slot)
+  change_to(next)
+}
+
+pub fn unlock_all() {
+  var next = @piece
+  for slot, throw in @pattern.throws {
+    if throw.is_locked { next.pattern.toggle_lock(slot) }
+  }
+
+  change_to(next)
+}
 
 pub fn set_mood(mood: Mood) { change_to(Piece { ..@piece, mood }) }
 pub fn set_tempo(tempo: Tempo) { change_to(Piece { ..@piece, tempo }) }

@@ -57,3 +57,8 @@
   background: var(--lamp);
   color: var(--on-lamp);
 }
+
+.hint,
+.hint button {
+  font-size: 0.8rem;
+}

@@ -47,7 +47,19 @@ pub view Settings() {
         </button>
       }
     </Choices>
-    <button class="regrow" on.click={studio.regrow()}><Icon name={icons.sprout}/>"Regrow"</button>
+    <button
+      class="regrow"
+      disabled={studio.pattern.throws.all(throw => throw.is_locked)}
+      on.click={studio.regrow()}
+    >
+      <Icon name={icons.sprout}/>"Regrow"
+    </button>
+    if studio.has_locks {
+      <p class="muted hint">
+        "Locked throws stay put, so choices that can’t fit around them are dimmed. "
+        <button class="link" on.click={studio.unlock_all()}>"Unlock all"</button>
+      </p>
+    }
   </section>
 }
 

@@ -8,11 +8,3 @@ canvas {
   height: auto;
   border-radius: var(--radius) var(--radius) 0 0;
 }
-
-.transport {
-  display: flex;
-  flex-wrap: wrap;
-  gap: 0.5rem;
-  align-items: center;
-  padding: 0.5rem 0.75rem;
-}
