@@ -41,6 +41,10 @@
   }
 }
 
+h2 {
+  font-size: 1.2rem;
+}
+
 .show {
   border: 1px solid var(--border);
   border-radius: var(--radius);

@@ -4,6 +4,7 @@ import ./sound/speaker { Speaker, WebSpeaker }
 import ./stage/projector { CanvasProjector, Projector }
 import ./state/player
 import ./state/studio
+import ./views/mutations { Mutations }
 import ./views/score { Score }
 import ./views/settings { Settings }
 import ./views/stage { Stage }
@@ -27,6 +28,7 @@ view Page() {
     </div>
     <aside class="workshop">
       <Settings/>
+      <Mutations/>
     </aside>
     <tooltips.Tooltips/>
     <toasts.ToastList/>

@@ -1,4 +1,5 @@
 // The changes that the page offers to make to a pattern.
+import random
 import ./pattern { Pattern, Swap, keeps_locks }
 import ./tune { melody }
 
@@ -13,13 +14,26 @@ pub fn mutations(pattern: Pattern) -> List<Mutation> {
   claim every offer in result { keeps_locks(pattern.throws, offer.outcome.throws) }
   claim every offer in result { melody(offer.outcome) != melody(pattern) }
 
-  var offers = List<Mutation>()
+  var found = List<Mutation>()
   for swap in pattern.swaps() {
     outcome = pattern.swapped(swap)
-    if melody(outcome) != melody(pattern) { offers.push(Mutation { swap, outcome }) }
+    if melody(outcome) != melody(pattern) { found.push(Mutation { swap, outcome }) }
   }
 
-  offers
+  found
+}
+
+// What the page offers: the mutations of the throw in `slot`, or all of them. They're mixed up, so
+// that the first few aren't all at the start of the loop.
+pub fn offers(pattern: Pattern, slot: Int?) -> List<Mutation> {
+  claim every offer in result { keeps_locks(pattern.throws, offer.outcome.throws) }
+  claim every offer in result { melody(offer.outcome) != melody(pattern) }
+
+  var found = mutations(pattern)
+  if slot is some(chosen) { found.retain(offer => offer.changes(chosen)) }
+  var rng = random.new(pattern.numbers().to_int() else panic("a pattern is at most 16 digits"))
+  rng.shuffle(edit found)
+  found
 }
 
 pub fn Mutation.changes(self, slot: Int) -> Bool {

@@ -3,6 +3,7 @@ import random
 import extra/undo
 import ../rules/growth { Recipe, recipe_of }
 import ../rules/mood { Mood }
+import ../rules/pattern { Swap }
 import ../rules/piece { Piece, Tempo, opening }
 
 pub var piece = opening()
@@ -58,6 +59,12 @@ pub fn unlock_all() {
 
 pub fn set_mood(mood: Mood) { change_to(Piece { ..@piece, mood }) }
 pub fn set_tempo(tempo: Tempo) { change_to(Piece { ..@piece, tempo }) }
+
+pub fn mutate(swap: Swap) {
+  if @pattern.can_swap(swap) {
+    change_to(Piece { ..@piece, pattern: @pattern.swapped(swap) })
+  }
+}
 
 pub fn regrow() { grow(@recipe) }
 

@@ -74,6 +74,7 @@ view Roll(pattern: Pattern) {
     for note in @tune key note.slot {
       <span
         class="note"
+        role="presentation"
         class.now={note.tick == @current_tick}
         class.chosen={studio.selected == note.slot}
         class.locked={pattern.throws[note.slot].is_locked}
