@@ -4,6 +4,7 @@ import ./sound/speaker { Speaker, WebSpeaker }
 import ./stage/projector { CanvasProjector, Projector }
 import ./state/player
 import ./state/studio
+import ./views/inspector { Inspector }
 import ./views/mutations { Mutations }
 import ./views/score { Score }
 import ./views/settings { Settings }
@@ -25,6 +26,7 @@ view Page() {
     <div class="show">
       <Stage/>
       <Score/>
+      <Inspector/>
     </div>
     <aside class="workshop">
       <Settings/>

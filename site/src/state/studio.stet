@@ -2,6 +2,7 @@
 import random
 import extra/undo
 import ../rules/growth { Recipe, recipe_of }
+import ../rules/keyboard { Key }
 import ../rules/mood { Mood }
 import ../rules/pattern { Swap }
 import ../rules/piece { Piece, Tempo, opening }
@@ -14,6 +15,7 @@ pub live has_locks = @pattern.throws.any(throw => throw.is_locked)
 
 // The slot of the throw that's being looked at.
 pub var selected: Int? = none
+pub live selection = @selected.map(slot => (slot, @pattern.throws[slot]))
 
 var history = undo.History<Piece>.new()
 pub live can_undo = @history.can_undo()
@@ -45,6 +47,12 @@ pub fn toggle_selected(slot: Int) {
 pub fn toggle_lock(slot: Int) {
   var next = @piece
   next.pattern.toggle_lock(slot)
+  change_to(next)
+}
+
+pub fn aim(slot: Int, key: Key) {
+  var next = @piece
+  next.pattern.aim(slot, key)
   change_to(next)
 }
 
