@@ -53,7 +53,7 @@ h2 {
 
 .workshop {
   display: grid;
-  gap: 1.25rem;
+  gap: 0.9rem;
 }
 
 @media (max-width: 60rem) {

@@ -5,6 +5,7 @@ import ./stage/projector { CanvasProjector, Projector }
 import ./state/player
 import ./state/studio
 import ./views/inspector { Inspector }
+import ./views/keeping { Keeping, Shelf }
 import ./views/mutations { Mutations }
 import ./views/score { Score }
 import ./views/settings { Settings }
@@ -31,7 +32,9 @@ view Page() {
     <aside class="workshop">
       <Settings/>
       <Mutations/>
+      <Keeping/>
     </aside>
+    <Shelf/>
     <tooltips.Tooltips/>
     <toasts.ToastList/>
   </main>

@@ -21,7 +21,7 @@ var history = undo.History<Piece>.new()
 pub live can_undo = @history.can_undo()
 pub live can_redo = @history.can_redo()
 
-fn change_to(take next: Piece) {
+pub fn change_to(take next: Piece) {
   if next != @piece { @history.record(replace(edit @piece, next)) }
   drop_lost_selection()
 }

@@ -39,16 +39,6 @@
   text-underline-offset: 0.2em;
 }
 
-svg {
-  flex: 0 1 8rem;
-  min-width: 0;
-  fill: var(--muted-foreground);
-}
-
-circle.changed {
-  fill: var(--lamp);
-}
-
 .nothing {
   padding: 1rem;
   border: 1px dashed var(--border);

@@ -1,9 +1,8 @@
 // The mutations on offer, a few at a time.
 import icons { Icon }
-import ../rules/keyboard { last_key }
 import ../rules/mutation { Mutation, offers }
-import ../rules/tune { notes, ticks_in_loop }
 import ../state/studio
+import ./sketch { Sketch }
 
 const offers_per_page = 4
 
@@ -46,7 +45,8 @@ fn why_none() -> Str {
 }
 
 view Offer(offer: Mutation) {
-  live beats = "{offer.swap.slot + 1} and {offer.outcome.partner(offer.swap) + 1}"
+  live partner = offer.outcome.partner(offer.swap)
+  live beats = "{offer.swap.slot + 1} and {@partner + 1}"
 
   <button
     class="plain offer"
@@ -61,20 +61,6 @@ view Offer(offer: Mutation) {
       </span>
       <small class="muted">"Beats {@beats} trade landings"</small>
     </span>
-    <Sketch offer={offer}/>
+    <Sketch pattern={offer.outcome} marked={[offer.swap.slot, @partner]}/>
   </button>
-}
-
-// The tune that a mutation would leave, with the notes that it moves picked out.
-view Sketch(offer: Mutation) {
-  <svg viewBox="-4 -4 128 36" aria-hidden="true">
-    for note in notes(offer.outcome) key note.slot {
-      <circle
-        class.changed={offer.changes(note.slot)}
-        cx={120 * note.tick / ticks_in_loop(offer.outcome)}
-        cy={2 * (last_key - note.key)}
-        r={if offer.changes(note.slot) { 3.6 } else { 2.2 }}
-      />
-    }
-  </svg>
 }
