@@ -1,13 +1,15 @@
 // The piece that's being worked on, and each way to change it.
 import random
+import router
 import extra/undo
+import widgets/toasts
 import ../rules/growth { Recipe, recipe_of }
 import ../rules/keyboard { Key }
 import ../rules/mood { Mood }
 import ../rules/pattern { Swap }
 import ../rules/piece { Piece, Tempo, opening }
 
-pub var piece = opening()
+pub var piece = linked_piece() else draft() else opening()
 pub live pattern = @piece.pattern
 pub live recipe = recipe_of(@pattern)
 
@@ -20,6 +22,32 @@ pub live selection = @selected.map(slot => (slot, @pattern.throws[slot]))
 var history = undo.History<Piece>.new()
 pub live can_undo = @history.can_undo()
 pub live can_redo = @history.can_redo()
+
+fn linked_piece() -> Piece? { Piece.from_code(try router.query("piece")) }
+
+// What was on the stage when the page was last open.
+fn draft() -> Piece? { Piece.from_code(try Storage.get(:local, "draft")) }
+
+task keep_draft {
+  restart on @piece
+
+  if router.query("piece") is not none { settle_link() }
+
+  // The draft is only a convenience, so a failure isn't worth a notice at every change.
+  _ = Storage.set(:local, "draft", @piece.code())
+}
+
+// A link is taken out of the address once it's been opened, or a reload would undo later changes.
+fn settle_link() {
+  if linked_piece() is none {
+    toasts.show("That link is damaged, so its piece couldn’t be opened.", kind: :error)
+  } else if draft() is some(earlier) and earlier != @piece {
+    @history.record(earlier)
+    toasts.show("Opened a shared piece. Undo brings back your own.")
+  }
+
+  router.replace("/")
+}
 
 pub fn change_to(take next: Piece) {
   if next != @piece { @history.record(replace(edit @piece, next)) }

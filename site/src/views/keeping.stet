@@ -1,6 +1,7 @@
 // The ways to keep a piece, and the shelf of those that have been kept.
 import icons { Icon }
 import ../rules/piece { Piece }
+import ../state/sharing
 import ../state/shelf { Kept }
 import ../state/studio
 import ./sketch { Sketch }
@@ -10,6 +11,22 @@ pub view Keeping() {
     <button class="keep" disabled={shelf.has_current} on.click={shelf.keep_current()}>
       <Icon name={if shelf.has_current { icons.check } else { icons.heart }}/>
       if shelf.has_current { "It’s on your shelf" } else { "Keep this piece" }
+    </button>
+    <button
+      class="small"
+      aria-label="Copy the pattern"
+      data-tip="Copy the pattern"
+      on.click={sharing.copy_numbers()}
+    >
+      <Icon name={icons.hash}/>"Pattern"
+    </button>
+    <button
+      class="small"
+      aria-label="Copy a link"
+      data-tip="Copy a link"
+      on.click={sharing.copy_link()}
+    >
+      <Icon name={icons.link}/>"Link"
     </button>
   </section>
 }

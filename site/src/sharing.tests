@@ -1,0 +1,64 @@
+import test_tabs { css, open_blank_tab, open_tab }
+import ./helpers { DarkProjector, numbers }
+import ./stage/projector { Projector }
+
+with test_tabs, Projector = DarkProjector {}
+
+test "the piece on the stage outlasts a reload" {
+  tab = open_tab("/")
+  for step in ["Regrow", "Smoky"] { tab.click(step) }
+  (throws, tune) = (numbers(tab), tab.name_of(css(".roll")))
+  tab.reload()
+  expect numbers(tab) == throws and tab.name_of(css(".roll")) == tune
+}
+
+test "a draft that can't be read gives way to the opening piece" {
+  tab = open_blank_tab()
+  tab.store(:local, "draft", "sunny.easy.5.5331.hhhh")
+  tab.visit("/")
+  expect numbers(tab) == "753163353453"
+}
+
+test "the pattern is copied as a juggler would write it" {
+  tab = open_tab("/")
+  tab.click("Copy the pattern")
+  expect tab.copied() == "753163353453" and tab.is_visible("Copied the pattern.")
+}
+
+test "a link opens the same piece for a friend" {
+  tab = open_tab("/")
+  for step in ["Lock beat 2", "Fiery", "Copy a link"] { tab.click(step) }
+  (_, query) = (tab.copied() else "").cut('?')
+  expect query == "piece=fiery.lively.7.753163353453.kMeibhfgeijh"
+  friend = open_tab("/?{query else ""}", browser: "friend")
+  expect friend.name_of(css(".roll")) == tab.name_of(css(".roll"))
+  expect friend.texts(css(".locked .throw")) == ["5"] and friend.is_disabled("Undo")
+
+  // What she then does to it isn't lost to the link when she reloads.
+  friend.click("Regrow")
+  grown = numbers(friend)
+  friend.reload()
+  expect numbers(friend) == grown
+}
+
+test "opening a link doesn't lose the piece that was on the stage" {
+  tab = open_tab("/")
+  tab.click("Regrow")
+  own = numbers(tab)
+  tab.visit("/?piece=sunny.easy.5.5313.hhhh")
+  expect numbers(tab) == "5313"
+  expect tab.is_visible("Opened a shared piece. Undo brings back your own.")
+  tab.click("Undo")
+  expect numbers(tab) == own
+}
+
+test "a link to a pattern that can't be juggled is refused" {
+  tab = open_tab("/?piece=sunny.easy.5.5331.hhhh")
+  expect tab.is_visible("That link is damaged, so its piece couldn’t be opened.")
+  expect numbers(tab) == "753163353453" and tab.address() == "/"
+}
+
+test "a piece with no bounces says that it has no tune" {
+  tab = open_tab("/?piece=sunny.easy.5.2011.hhhh")
+  expect tab.has_text(css(".roll"), "No throw is high enough to bounce, so there’s no tune.")
+}
