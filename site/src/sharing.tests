@@ -62,3 +62,13 @@ test "a piece with no bounces says that it has no tune" {
   tab = open_tab("/?piece=sunny.easy.5.2011.hhhh")
   expect tab.has_text(css(".roll"), "No throw is high enough to bounce, so there’s no tune.")
 }
+
+test "the sound that's downloaded is that of the piece on the stage" {
+  tab = open_tab("/")
+  for step in ["Wild", "Smoky", "Download the sound"] { tab.click(step) }
+  [file] = tab.downloads() else panic("there should be one file")
+  expect file.name == "jugglers-piano-753163353453-smoky.wav"
+
+  // Three loops take eight seconds at this tempo, and the last note rings for two more.
+  expect file.body.starts_with("RIFF") and file.body.size == 44 + 10 * 44100 * 4
+}

@@ -52,7 +52,9 @@ test "a note is played in the frame in which its ball is seen to strike"
   tab = open_tab("/")
   tab.click("Hear the tune")
   for count in 1..=11 {
-    while heard().size < count { wait(10ms) }
+    // Notes are at least a tick apart, so only the end of each gap is watched frame by frame.
+    wait(120ms)
+    while Speaker.play.calls.size < count { wait(16ms) }
     (scene, key) = (last_scene(), Speaker.play.calls[count - 1].args.key)
     target = piano_key(:sunny, key).target()
     expect scene.flights.any(flight => {

@@ -15,6 +15,15 @@ pub fn Tempo.tick_seconds(self) -> F64 { 60.0 / F64(@beats_per_minute * ticks_pe
 
 pub data Piece { pattern: Pattern, mood: Mood, tempo: Tempo }
 
+// A recording has whole loops, and enough of them to last this long.
+const shortest_recording_seconds = 8
+
+pub fn Piece.loops_in_recording(self) -> Int {
+  (shortest_recording_seconds * @tempo.beats_per_minute).ceil_div(60 * @pattern.length())
+}
+
+pub fn Piece.file_name(self) -> Text { "jugglers-piano-{@pattern.numbers()}-{@mood.name}" }
+
 // What a first visit opens on.
 pub fn opening() -> Piece {
   Piece.from_code("sunny.lively.7.753163353453.kmeibhfgeijh") else panic("the opening is valid")

@@ -1,6 +1,7 @@
-// Takes a piece out of the page, as a link or as numbers.
+// Takes a piece out of the page, as numbers, a link or a sound file.
 import browser
 import widgets/toasts
+import ../sound/wav { wav_of }
 import ./studio
 
 pub fn copy_numbers() { copy_text(studio.pattern.numbers(), "the pattern") }
@@ -8,6 +9,11 @@ pub fn copy_numbers() { copy_text(studio.pattern.numbers(), "the pattern") }
 pub fn copy_link() {
   here = window.location.origin + window.location.pathname
   copy_text("{here}?piece={studio.piece.code()}", "a link to this piece")
+}
+
+pub fn download_sound() {
+  piece = studio.piece
+  Files.download(Files.from_bytes("{piece.file_name()}.wav", "audio/wav", wav_of(piece)))
 }
 
 action copy_text(text: Text, what: Text) {

@@ -12,23 +12,22 @@ pub view Keeping() {
       <Icon name={if shelf.has_current { icons.check } else { icons.heart }}/>
       if shelf.has_current { "It’s on your shelf" } else { "Keep this piece" }
     </button>
-    <button
-      class="small"
-      aria-label="Copy the pattern"
-      data-tip="Copy the pattern"
-      on.click={sharing.copy_numbers()}
-    >
+    <Export label="Download the sound" on.click={sharing.download_sound()}>
+      <Icon name={icons.music}/>"Sound"
+    </Export>
+    <Export label="Copy the pattern" on.click={sharing.copy_numbers()}>
       <Icon name={icons.hash}/>"Pattern"
-    </button>
-    <button
-      class="small"
-      aria-label="Copy a link"
-      data-tip="Copy a link"
-      on.click={sharing.copy_link()}
-    >
+    </Export>
+    <Export label="Copy a link" on.click={sharing.copy_link()}>
       <Icon name={icons.link}/>"Link"
-    </button>
+    </Export>
   </section>
+}
+
+view Export(label: Str, on.click, children: view()) {
+  <button class="small" aria-label={label} data-tip={label} on.click={on.click()}>
+    children()
+  </button>
 }
 
 pub view Shelf() {

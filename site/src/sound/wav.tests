@@ -1,0 +1,40 @@
+fn piece_of(code: Str) -> Piece { Piece.from_code(code) else panic("{code} isn't a piece") }
+
+// The loudest sample in one channel, between two times in seconds.
+fn peak(file: [u8], channel: Int, from: F64, to: F64) -> Int {
+  var loudest = 0
+  for frame in (from * 44100.0).to_int_clamped()..(to * 44100.0).to_int_clamped() {
+    sample = file.le16(44 + frame * 4 + channel * 2) else panic("the file is too short")
+    loudest = max(loudest, Int(i16.wrap(sample)).abs())
+  }
+
+  loudest
+}
+
+test "the header describes the samples that follow it" {
+  // Five loops of 1.6 seconds, and two seconds to ring out.
+  file = wav_of(piece_of("smoky.easy.4.4000.chhh"))
+  expect file.size == 44 + 10 * 44100 * 4
+  expect file[..4] == "RIFF".bytes
+    and file[8..16] == "WAVEfmt ".bytes
+    and file[36..40] == "data".bytes
+  expect [4, 16, 24, 28, 40].map(at => Int(file.le32(at) else 0))
+    == [file.size - 8, 16, 44100, 176400, file.size - 44]
+  expect [20, 22, 32, 34].map(at => Int(file.le16(at) else 0)) == [1, 2, 4, 16]
+}
+
+test "a lone ball is heard when it strikes, in every loop, and from its side of the keyboard" {
+  file = wav_of(piece_of("smoky.easy.4.4000.chhh"))
+  expect peak(file, 0, 0.0, 0.8) == 0
+  for strike in [0.8, 2.4, 4.0, 5.6, 7.2] {
+    expect peak(file, 0, strike - 0.1, strike) < 50 and peak(file, 0, strike, strike + 0.02) > 4000
+  }
+
+  expect peak(file, 0, 0.8, 0.9) > 2 * peak(file, 1, 0.8, 0.9)
+}
+
+test "the highest throws at the fastest tempo don't clip, even all on one key" {
+  mood = each("sunny", "dreamy", "smoky")
+  keys = each("hhhh", "dddd", "llll")
+  expect mix_down(piece_of("{mood}.wild.9.7777.{keys}")).all(sample => sample.abs() < 1.0)
+}
