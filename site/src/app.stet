@@ -1,6 +1,7 @@
 import widgets/toasts
 import widgets/tooltips
 import ./sound/speaker { Speaker, WebSpeaker }
+import ./stage/camera { Camera, WebCamera }
 import ./stage/projector { CanvasProjector, Projector }
 import ./state/player
 import ./state/studio
@@ -12,7 +13,7 @@ import ./views/settings { Settings }
 import ./views/stage { Stage }
 import ./views/toolbar { Toolbar }
 
-with Projector = CanvasProjector {}, Speaker = WebSpeaker {}
+with Camera = WebCamera {}, Projector = CanvasProjector {}, Speaker = WebSpeaker {}
 
 // Nothing but a ball's strike makes a note, as `advance` claims.
 claim never uses Speaker.play except [player.advance]

@@ -13,7 +13,7 @@ pub port Speaker {
   play(mood: Mood, key: Key, beats: Beats, struck_at: F64)
 }
 
-data Output { context: AudioContext, mixer: GainNode }
+data Output { context: AudioContext, mixer: GainNode, tap: MediaStreamAudioDestinationNode }
 
 var output: Output? = none
 var notes = Map<(Mood, Key), AudioBuffer>()
@@ -24,9 +24,14 @@ var clock_gap = 0.0
 fn open_output() {
   context = AudioContext()
   mixer = GainNode(context)
+  tap = context.create_media_stream_destination()
   mixer.connect(context.destination)
-  @output = Output { context, mixer }
+  mixer.connect(tap)
+  @output = Output { context, mixer, tap }
 }
+
+// All that the speaker plays, for a recorder to listen to.
+pub fn tracks() -> List<MediaStreamTrack> { @output?.tap.stream.get_audio_tracks() else [] }
 
 // A phone suspends a page's sound for a call, and doesn't always give it back.
 action resume() {
@@ -47,7 +52,7 @@ pub WebSpeaker is Speaker {
   }
 
   fn play(self, mood: Mood, key: Key, beats: Beats, struck_at: F64) {
-    Output { context, mixer } = speaker.output else return
+    Output { context, mixer, .. } = speaker.output else return
 
     // Notes would pile up while the audio's clock is stopped, and then all sound at once.
     if context.state != :running { return }

@@ -2,7 +2,7 @@
 import widgets/toasts
 import ../rules/performance { Performance }
 import ../rules/piece { Piece }
-import ../rules/tune { ticks_per_beat }
+import ../rules/tune { ticks_in_loop, ticks_per_beat }
 import ../sound/speaker { Speaker }
 import ../stage/layout { mix }
 import ../stage/motion { gravity_for }
@@ -48,7 +48,17 @@ task join_pattern {
   restart on studio.pattern
 
   if @is_playing and @performance.flights.size == studio.pattern.balls { return }
-  @performance = Performance(studio.pattern, @performance.tick)
+  cut_to(@performance.tick)
+}
+
+// Goes to just before the start of the loop, so that its first note is still to come.
+pub fn rewind() {
+  cut_to(ticks_in_loop(studio.pattern) - 1)
+  @part_of_tick = 0.0
+}
+
+fn cut_to(tick: Int) {
+  @performance = Performance(studio.pattern, tick)
   @gravity = gravity_for(studio.pattern.highest)
 }
 

@@ -1,6 +1,7 @@
 // The ways to keep a piece, and the shelf of those that have been kept.
 import icons { Icon }
 import ../rules/piece { Piece }
+import ../state/filming
 import ../state/sharing
 import ../state/shelf { Kept }
 import ../state/studio
@@ -12,6 +13,9 @@ pub view Keeping() {
       <Icon name={if shelf.has_current { icons.check } else { icons.heart }}/>
       if shelf.has_current { "It’s on your shelf" } else { "Keep this piece" }
     </button>
+    <Export label="Record a video" on.click={record_video()}>
+      <Icon name={icons.video}/>"Video"
+    </Export>
     <Export label="Download the sound" on.click={sharing.download_sound()}>
       <Icon name={icons.music}/>"Sound"
     </Export>
@@ -22,6 +26,11 @@ pub view Keeping() {
       <Icon name={icons.link}/>"Link"
     </Export>
   </section>
+}
+
+fn record_video() {
+  filming.film()
+  Window.scroll_into_view("stage")
 }
 
 view Export(label: Str, on.click, children: view()) {

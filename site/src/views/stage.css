@@ -38,3 +38,25 @@ polyline {
 .ring.chosen ellipse {
   fill: var(--lamp);
 }
+
+.filming {
+  position: absolute;
+  top: 18%;
+  right: 0.75rem;
+  display: flex;
+  gap: 0.6rem;
+  align-items: center;
+  padding: 0.3rem 0.3rem 0.3rem 0.8rem;
+  border-radius: var(--radius);
+  background: rgb(0 0 0 / 0.75);
+}
+
+.filming span::before {
+  content: "●" / "";
+  margin-right: 0.4rem;
+  color: #ff5252;
+}
+
+progress {
+  width: 5rem;
+}

@@ -5,6 +5,7 @@ import ../rules/performance { Flight }
 import ../stage/layout { height, piano_key, width }
 import ../stage/motion { ball_at, gravity_for }
 import ../stage/projector { Projector }
+import ../state/filming
 import ../state/player
 import ../state/studio
 
@@ -28,6 +29,13 @@ pub view Stage() {
     ></canvas>
     if studio.selection is some((slot, throw)) and throw.beats > 0 {
       <Aim slot={slot} throw={throw}/>
+    }
+    if filming.percent_done is some(percent) {
+      <div class="filming">
+        <span>"Recording"</span>
+        <progress aria-label="Recorded so far" max="100" value={percent}></progress>
+        <button class="small" on.click={filming.cancel()}>"Cancel"</button>
+      </div>
     }
   </section>
 }

@@ -1,0 +1,88 @@
+import test_tabs { BrowserTab, css, open_tab, wait }
+import ./helpers { DarkProjector, QuietSpeaker, heard }
+import ./sound/speaker { Speaker }
+import ./stage/camera { Camera }
+import ./stage/projector { Projector }
+
+with test_tabs, Camera = EmptyCamera {}, Projector = DarkProjector {}, Speaker = QuietSpeaker {}
+
+data EmptyCamera {}
+
+EmptyCamera is Camera {
+  fn start(self) -> Bool { true }
+  fn save(self, _name: Str) -> Camera.save { :saved }
+  fn discard(self) {}
+}
+
+fn open_slowly() -> BrowserTab {
+  tab = open_tab("/")
+  tab.set_frame_rate(10)
+  tab
+}
+
+fn saved_names() -> List<Text> { Camera.save.calls.map(call => call.args.name) }
+
+test "a video has whole loops from the top, with sound, even if the show was paused and silent" {
+  tab = open_slowly()
+  wait(1s)
+  tab.click("Pause")
+  tab.click("Record a video")
+
+  // Three loops take 10.8 seconds.
+  wait(5500ms)
+  expect tab.attribute(css("progress"), "value") == "50" and saved_names().is_empty()
+  wait(5500ms)
+  expect saved_names() == ["jugglers-piano-753163353453-sunny"] and not tab.is_visible("Recording")
+  expect heard()[..33].join(" ") + " " == "C5 E5 G4 A5 F5 C5 A4 D4 G4 B4 D5 ".repeat(3)
+}
+
+test "asking twice makes one video" {
+  tab = open_slowly()
+  for _ in 0..2 {
+    tab.click("Record a video")
+    wait(6s)
+  }
+
+  expect Camera.start.calls.size == 1 and saved_names().size == 1
+}
+
+test "a video that's interrupted isn't saved, and the page says so" {
+  tab = open_slowly()
+  tab.click("Record a video")
+  wait(1s)
+  step = each("Regrow", "Wild", "Pause", "Mute", "another tab")
+  if step == "another tab" {
+    tab.hide()
+    tab.show()
+  } else {
+    tab.click(step)
+  }
+
+  expect tab.is_visible("The show was interrupted, so the video wasn’t saved.")
+  expect not tab.is_visible("Recording") and Camera.discard.calls.size == 1
+  expect saved_names().is_empty()
+}
+
+test "a video can be canceled, and another one made" {
+  tab = open_slowly()
+  tab.click("Record a video")
+  wait(5s)
+  expect tab.is_visible("Recording")
+  tab.click("Cancel")
+  tab.click("Record a video")
+  wait(8s)
+  expect saved_names().is_empty() and Camera.discard.calls.size == 1
+  wait(4s)
+  expect saved_names().size == 1
+}
+
+test "the page says if the browser can't record, or loses the film" {
+  tab = open_slowly()
+  Camera.start.answer_next(false)
+  tab.click("Record a video")
+  expect tab.is_visible("This browser can’t record video. The sound and a link still work.")
+  Camera.save.answer_next(:empty)
+  tab.click("Record a video")
+  wait(12s)
+  expect tab.is_visible("The video couldn’t be saved. Please try again.")
+}

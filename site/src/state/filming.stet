@@ -1,0 +1,61 @@
+// Makes a video of the piece, by performing it from the top in front of the camera.
+import widgets/toasts
+import ../rules/piece { Piece }
+import ../rules/tune { ticks_in_loop }
+import ../stage/camera { Camera }
+import ./player
+import ./studio
+
+// The piece that's being filmed, and the ticks between which that's done.
+data Shot { piece: Piece, first_tick: Int, last_tick: Int }
+
+var shot: Shot? = none
+
+pub live percent_done = @shot.map(it => 100 * (player.tick - it.first_tick) / (it.last_tick - it.first_tick))
+live is_over = @shot is some(it) and player.tick >= it.last_tick
+
+// A film that went on through any of these wouldn't show the piece that it's named for.
+live is_spoiled = @shot is some(it)
+  and (it.piece != studio.piece or not player.is_playing or not player.has_sound)
+
+pub action film() {
+  skip if running
+
+  player.play_aloud()
+  if not player.has_sound { return }
+  player.rewind()
+  await next_draw()
+  if not Camera.start() {
+    toasts.show("This browser can’t record video. The sound and a link still work.", kind: :error)
+    return
+  }
+
+  piece = studio.piece
+  ticks = piece.loops_in_recording() * ticks_in_loop(piece.pattern)
+  @shot = Shot { piece, first_tick: player.tick, last_tick: player.tick + ticks }
+  await until @is_over or @is_spoiled
+  if @is_spoiled { return interrupt() }
+  @shot = none
+  if await Camera.save(piece.file_name()) is not :saved {
+    toasts.show("The video couldn’t be saved. Please try again.", kind: :error)
+  }
+}
+
+pub fn cancel() {
+  Camera.discard()
+  @shot = none
+  film.stop()
+}
+
+fn interrupt() {
+  toasts.show("The show was interrupted, so the video wasn’t saved.", kind: :warning)
+  cancel()
+}
+
+// A hidden tab gets no frames, so its film would have a frozen stretch.
+task watch_tab {
+  run while @shot is not none
+
+  while Window.is_visible() { await Window.wait_for(["visibilitychange"]) }
+  interrupt()
+}
