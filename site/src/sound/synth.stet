@@ -71,7 +71,7 @@ fn envelope(at: Int) -> F64 {
 }
 
 // A ball that falls further hits harder.
-pub fn loudness(beats: Beats) -> F64 { 0.16 + 0.025 * F64(beats) }
+pub fn loudness(beats: Beats) -> F64 { 0.28 + 0.03 * F64(beats) }
 
 // A key is heard from where it lies, with -1 for the left ear alone and 1 for the right.
 pub fn pan(key: Key) -> F64 { 1.2 * (F64(key) / F64(last_key) - 0.5) }
