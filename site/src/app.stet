@@ -12,6 +12,7 @@ import ./views/score { Score }
 import ./views/settings { Settings }
 import ./views/stage { Stage }
 import ./views/toolbar { Toolbar }
+import ./views/typing { Typing }
 
 with Camera = WebCamera {}, Projector = CanvasProjector {}, Speaker = WebSpeaker {}
 
@@ -36,6 +37,7 @@ view Page() {
       <Keeping/>
     </aside>
     <Shelf/>
+    <Typing/>
     <tooltips.Tooltips/>
     <toasts.ToastList/>
   </main>

@@ -83,7 +83,8 @@ fn flattest(earlier: [Throw], recipe: Recipe) -> Pattern? {
   Pattern.of(recipe.balls, recipe.highest, throws)
 }
 
-fn locked_or_blank(earlier: [Throw], slot: Int) -> Throw {
+// A blank throw is aimed straight down, which it can reach at any height.
+pub fn locked_or_blank(earlier: [Throw], slot: Int) -> Throw {
   if earlier.get(slot) is some(throw) and throw.is_locked { return throw }
   Throw { beats: 0, key: hand_on(slot).key_below }
 }

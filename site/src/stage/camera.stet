@@ -6,14 +6,21 @@ import ./projector
 pub port Camera {
   // Returns false if this browser can't record.
   start() -> Bool
+
   // Stops, and downloads the film under `name`, to which it adds the format's extension.
   save(name: Str) within 20s -> saved | empty
+
   // Stops, and throws away anything that hasn't been saved.
   discard()
 }
 
 // Most places that take a video take MP4, so that comes first.
-const formats = [("video/mp4;codecs=avc1,mp4a.40.2", "mp4"), ("video/webm", "webm"), ("video/mp4", "mp4")]
+const formats = [
+  ("video/mp4;codecs=avc1,mp4a.40.2", "mp4"),
+  ("video/webm", "webm"),
+  ("video/mp4", "mp4"),
+]
+
 const frames_per_second = 60
 const bits_per_second = 6_000_000
 
@@ -23,8 +30,8 @@ var current: Take? = none
 
 fn start_take() -> Bool {
   if not window.supports("MediaRecorder") { return false }
-  (format, extension) = formats.first_where(it => MediaRecorder.is_type_supported(it.0))
-    else return false
+  (format, extension) =
+    formats.first_where(it => MediaRecorder.is_type_supported(it.0)) else return false
   stream = projector.canvas().capture_stream(frames_per_second)
   for track in speaker.tracks() { stream.add_track(track) }
   recorder = MediaRecorder(stream, mime_type: format, video_bits_per_second: bits_per_second)

@@ -11,12 +11,14 @@ data Shot { piece: Piece, first_tick: Int, last_tick: Int }
 
 var shot: Shot? = none
 
-pub live percent_done = @shot.map(it => 100 * (player.tick - it.first_tick) / (it.last_tick - it.first_tick))
+pub live percent_done =
+  @shot.map(it => 100 * (player.tick - it.first_tick) / (it.last_tick - it.first_tick))
+
 live is_over = @shot is some(it) and player.tick >= it.last_tick
 
 // A film that went on through any of these wouldn't show the piece that it's named for.
-live is_spoiled = @shot is some(it)
-  and (it.piece != studio.piece or not player.is_playing or not player.has_sound)
+live is_spoiled =
+  @shot is some(it) and (it.piece != studio.piece or not player.is_playing or not player.has_sound)
 
 pub action film() {
   skip if running

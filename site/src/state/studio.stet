@@ -3,9 +3,11 @@ import random
 import router
 import extra/undo
 import widgets/toasts
+import ../rules/composer { compose }
 import ../rules/growth { Recipe, recipe_of }
 import ../rules/keyboard { Key }
 import ../rules/mood { Mood }
+import ../rules/notation { read_pattern }
 import ../rules/pattern { Swap }
 import ../rules/piece { Piece, Tempo, opening }
 
@@ -105,7 +107,15 @@ pub fn mutate(swap: Swap) {
 pub fn regrow() { grow(@recipe) }
 
 pub fn grow(wanted: Recipe) {
-  var rng = random.new(Random.below(1 << 40))
+  var rng = fresh_rng()
   grown = growth.regrow(@pattern, wanted, edit rng) else return
   change_to(Piece { ..@piece, pattern: grown })
 }
+
+// Takes up a pattern that has been typed, and gives it a tune. It fails with a Mistake.
+pub fn adopt(text: Str) {
+  var rng = fresh_rng()
+  change_to(Piece { ..@piece, pattern: compose(read_pattern(text, @pattern), edit rng) })
+}
+
+fn fresh_rng() -> random.Rng { random.new(Random.below(1 << 40)) }

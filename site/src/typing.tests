@@ -1,0 +1,41 @@
+import test_tabs { css, open_tab }
+import ./helpers { DarkProjector, last_scene, numbers }
+import ./stage/projector { Projector }
+
+with test_tabs, Projector = DarkProjector {}
+
+test "a typed pattern is juggled, and the settings follow it" {
+  tab = open_tab("/")
+  tab.type("Siteswap", "97531")
+  tab.press("enter")
+  expect numbers(tab) == "9753197531" and last_scene().flights.size == 5
+  expect tab.texts(css(".settings [aria-pressed=true]"))[..3] == ["5", "9", "10"]
+  expect Set.of(tab.texts(css(".note"))).size > 2
+  tab.click("441")
+  expect numbers(tab) == "441441441441" and tab.value("Siteswap") == "441"
+}
+
+test "a mistake is explained, changes nothing, and is forgotten once it's being mended" {
+  tab = open_tab("/")
+  for (text, complaint) in [
+    ("", "Write a digit from 0 to 9 for each throw, as in 531."),
+    ("532", "The throws must average to a whole number of balls, and 10 ÷ 3 doesn’t."),
+    ("513", "The throws on beats 1 and 2 would land together."),
+  ] {
+    tab.type("Siteswap", text)
+    tab.click("Juggle it")
+    expect tab.texts(css(".typing [role=alert]")) == [complaint] and tab.is_disabled("Undo")
+  }
+
+  tab.type("Siteswap", "53")
+  expect tab.count(css(".typing [role=alert]")) == 0
+}
+
+test "a classic doesn't override a lock" {
+  tab = open_tab("/")
+  tab.click("Lock beat 1")
+  tab.click("531")
+  expect tab.is_visible("That would change the locked throw on beat 1. Unlock it first.")
+  tab.click("7531")
+  expect numbers(tab) == "75317531" and tab.texts(css(".note.locked")) == ["F"]
+}
