@@ -62,3 +62,21 @@ h2 {
     padding-inline: 0.75rem;
   }
 }
+
+/* On a phone, the stage stays in sight while the controls scroll under it. */
+@media (max-width: 40rem) and (min-height: 36rem) {
+  .show {
+    display: contents;
+  }
+
+  .stage.stage {
+    position: sticky;
+    top: 0;
+    z-index: 1;
+    margin-inline: -0.75rem;
+  }
+
+  :root {
+    scroll-padding-top: 58vw;
+  }
+}

@@ -3,8 +3,10 @@ import widgets/tooltips
 import ./sound/speaker { Speaker, WebSpeaker }
 import ./stage/camera { Camera, WebCamera }
 import ./stage/projector { CanvasProjector, Projector }
+import ./state/commands
 import ./state/player
 import ./state/studio
+import ./views/guide { Guide }
 import ./views/inspector { Inspector }
 import ./views/keeping { Keeping, Shelf }
 import ./views/mutations { Mutations }
@@ -20,7 +22,7 @@ with Camera = WebCamera {}, Projector = CanvasProjector {}, Speaker = WebSpeaker
 claim never uses Speaker.play except [player.advance]
 
 view Page() {
-  <main class="page dark mood-{studio.piece.mood.name}">
+  <main class="page dark mood-{studio.piece.mood.name}" on.keydown={commands.press(event)}>
     <header class="masthead">
       <h1>"The Juggler’s Piano"</h1>
       <p class="muted">"Real juggling patterns, whose bounces play a tune."</p>
@@ -38,6 +40,7 @@ view Page() {
     </aside>
     <Shelf/>
     <Typing/>
+    <Guide/>
     <tooltips.Tooltips/>
     <toasts.ToastList/>
   </main>
