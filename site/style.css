@@ -24,7 +24,9 @@
   grid-template-columns: minmax(0, 1fr) 24rem;
   gap: 0.75rem 1.25rem;
   align-items: start;
-  max-width: 90rem;
+
+  /* This is as wide as lets the stage and its score fit the window's height together. */
+  max-width: clamp(62rem, (100vh - 20.5rem) * 16 / 9 + 28rem, 100rem);
   margin-inline: auto;
   padding: 0.75rem 1.25rem 3rem;
 }
@@ -41,7 +43,13 @@
   }
 }
 
+p {
+  max-width: none;
+  margin: 0;
+}
+
 h2 {
+  font-family: var(--font-heading);
   font-size: 1.2rem;
 }
 
@@ -58,7 +66,9 @@ h2 {
 
 @media (max-width: 60rem) {
   .page {
-    grid-template-columns: minmax(0, 1fr);
+    display: flex;
+    flex-direction: column;
+    align-items: stretch;
     padding-inline: 0.75rem;
   }
 }

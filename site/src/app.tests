@@ -1,4 +1,6 @@
 import test_tabs { BrowserTab, TestColor, css, open_blank_tab, open_tab, wait }
+import ./helpers { DarkProjector }
+import ./stage/projector { Projector }
 
 with test_tabs
 
@@ -37,4 +39,32 @@ test "someone who prefers less motion starts the show herself" {
   tab.set_reduced_motion(true)
   tab.visit("/")
   expect tab.is_visible("Play")
+}
+
+test "the longest pattern fits a phone, where the stage stays in sight of the controls" {
+  tab = open_blank_tab()
+  tab.set_reduced_motion(true)
+  tab.resize(360, 740)
+  tab.visit("/")
+  for step in ["16 beats", "Fiery", "Keep this piece"] { tab.click(step) }
+  expect not tab.overflows_horizontally(css("html"))
+  tab.scroll_by(css(".mutations"), 0.0, 300.0)
+  expect tab.bounding_box(css("canvas")).y == 0.0
+}
+
+test "the stage, the score and the main controls fit a laptop's first screen" {
+  tab = open_blank_tab()
+  tab.set_reduced_motion(true)
+  tab.visit("/")
+  for part in [".show", ".workshop"] {
+    box = tab.bounding_box(css(part))
+    expect box.y + box.height <= 800.0
+  }
+}
+
+test "nothing that's done at random breaks the page" with Projector = DarkProjector {} {
+  set_time_limit(120s)
+  tab = open_tab("/")
+  tab.set_frame_rate(4)
+  tab.run_random_steps(80)
 }

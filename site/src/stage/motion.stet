@@ -15,8 +15,8 @@ const catch_spread = 82.0
 const dwell = 0.5
 
 // The height of the highest throw's peak, above the keys and above the hands.
-const peak_over_keys = 420.0
-const peak_over_hands = 260.0
+const peak_over_keys = 388.0
+const peak_over_hands = 228.0
 
 pub fn side_of(hand: Hand) -> F64 {
   if hand == :left { -1.0 } else { 1.0 }

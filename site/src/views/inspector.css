@@ -36,3 +36,10 @@
   font-weight: 700;
   box-shadow: 0 0 0 2px var(--card), 0 0 0 3px var(--lamp);
 }
+
+@media (max-width: 40rem) {
+  .inspector {
+    padding-inline: 0;
+    border-bottom: 1px solid var(--border);
+  }
+}

@@ -21,7 +21,7 @@ pub view Inspector() {
     } else {
       <p>
         "Each number says how many beats pass before that ball is thrown again. "
-        "Pick one to aim it at another key, or lock the ones that you like."
+        "Pick one to aim it, or lock your favorites."
       </p>
       <p class="muted sum">{arithmetic(studio.pattern)}</p>
     }

@@ -1,6 +1,6 @@
 .score {
   overflow-x: auto;
-  padding: 0.1rem 0.9rem 0;
+  padding: 0.1rem 0.75rem 0;
 }
 
 .throws {
