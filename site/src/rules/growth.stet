@@ -41,13 +41,19 @@ pub fn regrow(current: Pattern, recipe: Recipe, edit rng: Rng) -> Pattern? {
   compose(best, edit rng)
 }
 
-// A good pattern goes as high as it may, has many kinds of throw, and leaves few gaps in the tune.
+// A good pattern goes as high as it may, seldom makes one throw twice running, has many kinds of
+// throw, and leaves a few rests in the tune.
 fn interest_of(pattern: Pattern) -> Int {
   heights = pattern.throws.map(throw => throw.beats)
-  peak = if heights.has(pattern.highest) { 12 } else { 0 }
+  var interest = 2 * Set.of(heights).size
+  if heights.has(pattern.highest) { interest += 12 }
+  for slot, beats in heights {
+    if beats == 0 { interest -= 2 }
+    if beats == pattern.throw_on(slot + 1).beats { interest -= 2 }
+  }
+
   rests = pattern.throws.count(throw => not throw.bounces())
-  empty_hands = heights.count(beats => beats == 0)
-  peak + 2 * Set.of(heights).size - 3 * (rests - pattern.length() / 5).abs() - 2 * empty_hands
+  interest - 3 * (rests - pattern.length() / 4).abs()
 }
 
 pub fn can_grow(current: Pattern, recipe: Recipe) -> Bool {

@@ -81,3 +81,11 @@ test "a recipe is refused only if no pattern at all fits the locks" {
     }
   }
 }
+
+test "a low pattern isn't mostly one throw over and over" {
+  for seed in 0..30 {
+    recipe = Recipe { balls: 3, highest: 5, length: 12 }
+    pattern = grown(pattern_of("3333"), recipe, seed: seed) else panic("it grows")
+    expect not pattern.numbers().contains("33333")
+  }
+}
