@@ -69,3 +69,12 @@ test "a mood retunes the same tune, and a tempo changes its pace" {
   expect heard().join(" ") == "E♭5 G4 A♭5 F5 C5 A♭4 D4 G4 B♭4 D5"
   expect shown_numbers() == "753163353453"
 }
+
+test "locking a throw while paused leaves each ball, and so its color, where it is" {
+  tab = open_tab("/")
+  wait(1s)
+  tab.click("Pause")
+  before = last_scene().flights
+  tab.click("Lock beat 1")
+  expect last_scene().flights == before
+}

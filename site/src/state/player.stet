@@ -47,8 +47,9 @@ pub fn play_aloud() {
 task join_pattern {
   restart on studio.pattern
 
-  if @is_playing and @performance.flights.size == studio.pattern.balls { return }
-  cut_to(@performance.tick)
+  has_its_balls = @performance.flights.size == studio.pattern.balls
+  can_go_on = has_its_balls and (@is_playing or @performance.follows(studio.pattern))
+  if not can_go_on { cut_to(@performance.tick) }
 }
 
 // Goes to just before the start of the loop, so that its first note is still to come.
