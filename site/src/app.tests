@@ -41,6 +41,19 @@ test "someone who prefers less motion starts the show herself" {
   expect tab.is_visible("Play")
 }
 
+test "the first frame has the first flag lit, a ball in the left hand and another on C5" {
+  tab = open_blank_tab()
+  tab.set_reduced_motion(true)
+  tab.visit("/")
+  flags = [0, 1, 11].map(slot => stage_color(tab, 254.5 + 41.0 * F64(slot) - 13.0, 45.0))
+  expect flags.map(color => color.r > 200) == [true, false, false]
+  (pink, teal) = (stage_color(tab, 438.0, 324.0), stage_color(tab, 482.0, 485.0))
+  expect pink.r > 200 and pink.g < 120 and teal.r < 120 and teal.g > 200
+
+  // D5 still glows from the end of the loop before.
+  expect lit_keys(tab) == [7, 8]
+}
+
 test "the longest pattern fits a phone, where the stage stays in sight of the controls" {
   tab = open_blank_tab()
   tab.set_reduced_motion(true)
