@@ -27,6 +27,14 @@ test "a throw that's picked is explained" {
   expect story(tab) == "" and tab.count(css(".stage svg")) == 0
 }
 
+test "holds and empty hands are explained too" {
+  tab = open_tab("/?piece=sunny.easy.5.2011.hhhh")
+  tab.click("Beat 1: 2")
+  expect story(tab) == "Beat 1. The ball is held on the left, and thrown again on beat 3."
+  tab.click("Beat 2: 0")
+  expect story(tab) == "Beat 2. The hand on the right is empty."
+}
+
 test "a throw can be aimed only at the keys that it reaches, and then plays its new note" {
   tab = open_tab("/")
   tab.click("Beat 3: 3")

@@ -76,4 +76,6 @@ test "a throw that's picked is let go when the loop becomes too short for it" {
   expect tab.is_visible("Mutate beat 16")
   tab.click("Undo")
   expect tab.is_visible("Mutate")
+  for step in ["Undo", "Beat 12: 3", "Redo"] { tab.click(step) }
+  expect tab.is_visible("Mutate")
 }

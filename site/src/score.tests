@@ -34,6 +34,11 @@ test "the score follows the show" {
   wait(3600ms + 1260ms)
   expect tab.name_of(css(".throw.now")) == "Beat 5: 6"
   expect tab.texts(css(".note.now")) == ["A"]
+
+  // That's 4.2 beats in, and the first beat is half a tile from the edge.
+  style = tab.attribute(css(".playhead"), "style") else ""
+  left = style.strip_prefix("left: ")?.strip_suffix("%;")?.to_float() else panic("it's {style}")
+  expect left.is_near(100.0 * 4.7 / 12.0, 1.0)
 }
 
 test "locked throws keep their heights and their notes through any regrowing" {

@@ -26,6 +26,12 @@ test "a kept piece outlasts a reload, and comes back with its tune and its locks
   expect tab.texts(css(".current strong")) == ["753163353453"]
 }
 
+test "a card sketches its own tune, whatever is on the stage" {
+  tab = open_tab("/")
+  for step in ["Keep this piece", "4 beats"] { tab.click(step) }
+  expect tab.count(css(".perform .sketch circle")) == 11
+}
+
 test "a piece can be renamed" {
   tab = open_tab("/")
   keep_two(tab)

@@ -15,6 +15,7 @@ test "the page is silent until it's asked, and then plays the tune in time"
   tab.click("Hear the tune")
   wait(3600ms)
   expect heard().join(" ") == "G4 A5 F5 C5 A4 D4 G4 B4 D5 C5 E5"
+  expect Speaker.play.calls.map(call => "{call.args.beats}").join("") == "35733635435"
 
   // A tick lasts 0.15 seconds, and the frames don't fall on the ticks.
   moments = Speaker.play.calls.map(call => call.args.struck_at)

@@ -33,6 +33,18 @@ test "a lone ball is heard when it strikes, in every loop, and from its side of 
   expect peak(file, 0, 0.8, 0.9) > 2 * peak(file, 1, 0.8, 0.9)
 }
 
+test "the file has the note of the key that's struck, in the piece's mood" {
+  samples = mix_down(piece_of("smoky.easy.4.4000.chhh"))
+
+  // E♭4 is 311 Hz. By a second in, only the marimba's lowest partial is left.
+  var rises = 0
+  for frame in 44100..2 * 44100 {
+    if samples[2 * frame] <= 0.0 and samples[2 * frame + 2] > 0.0 { rises += 1 }
+  }
+
+  expect rises == 311
+}
+
 test "the highest throws at the fastest tempo don't clip, even all on one key" {
   mood = each("sunny", "dreamy", "smoky")
   keys = each("hhhh", "dddd", "llll")

@@ -1,4 +1,4 @@
-svg {
+.sketch {
   flex: 0 1 8rem;
   min-width: 0;
   fill: var(--sketch-color, var(--muted-foreground));

@@ -5,7 +5,7 @@ import ../rules/tune { notes, ticks_in_loop }
 
 // The notes of the throws in the `marked` slots are picked out.
 pub view Sketch(pattern: Pattern, marked: [Int]) {
-  <svg viewBox="-4 -4 128 36" aria-hidden="true">
+  <svg class="sketch" viewBox="-4 -4 128 36" aria-hidden="true">
     for note in notes(pattern) key note.slot {
       <circle
         class.changed={marked.has(note.slot)}
