@@ -28,6 +28,9 @@ pub fn regrow(current: Pattern, recipe: Recipe, edit rng: Rng) -> Pattern? {
   var wanderer = try flattest(current.throws, recipe)
   var best = wanderer, best_interest = Int.min_value()
   for _ in 0..swaps_per_growth {
+    invariant recipe_of(wanderer) == recipe and keeps_locks(current.throws, wanderer.throws)
+    invariant recipe_of(best) == recipe and keeps_locks(current.throws, best.throws)
+
     swap = rng.choice(wanderer.swaps()) else break
     wanderer = wanderer.swapped(swap)
 
