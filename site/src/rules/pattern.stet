@@ -169,6 +169,7 @@ pub fn Pattern.swaps(self) -> List<Swap> {
 
   var swaps = List<Swap>()
   for slot in 0..@length() {
+    // The list has exactly the allowed swaps of the slots before this one.
     invariant every other: Swap { swaps.has(other) == (@can_swap(other) and other.slot < slot) }
 
     for gap in 1..=max_beats {

@@ -71,6 +71,7 @@ pub fn Performance.new(pattern: Pattern, tick: Int) -> Performance {
       it.belongs_to(pattern) and can_reach(hand_on(it.thrown), it.beats, it.key)
     }
 
+    // The pattern never collides, so each throw that's added has a landing to itself.
     invariant land_apart(flights)
 
     proof lands_alone(flights, pattern, thrown)
