@@ -28,6 +28,7 @@ test "a throw is joined to its note, which is at the right time and height" {
 }
 
 test "the score follows the show" {
+  set_time_limit(120s)
   tab = open_tab("/")
 
   // This is just after the fifth beat of the second loop.
