@@ -1,5 +1,6 @@
 // The balls in play, moved on a tick at a time. The pattern may change while they're in the air:
 // each ball finishes its flight, and the juggler finds a way into the new pattern without a drop.
+import ./average { average_is_ball_count, landing_after }
 import ./keyboard { Beats, Key, can_reach, hand_on, lowest_bounce, max_beats, nearest_in_reach }
 import ./pattern { Pattern, never_collides }
 import ./tune { strike_delay, ticks_per_beat }
@@ -61,7 +62,7 @@ pub type Performance { pub readonly tick: Int, pub readonly flights: List<Flight
 pub fn Performance.new(pattern: Pattern, tick: Int) -> Performance {
   require tick >= 0
   claim result.tick == tick and result.follows(pattern)
-  tested claim result.flights.size == pattern.balls
+  claim result.flights.size == pattern.balls
 
   beat = tick / ticks_per_beat
   var flights = List<Flight>()
@@ -73,12 +74,14 @@ pub fn Performance.new(pattern: Pattern, tick: Int) -> Performance {
 
     // The pattern never collides, so each throw that's added has a landing to itself.
     invariant land_apart(flights)
+    invariant flights.size == landing_after(pattern, beat - max_beats, thrown, beat)
 
     proof lands_alone(flights, pattern, thrown)
     flight = flight_on(pattern, thrown)
     if flight.landing() > beat { flights.push(flight) }
   }
 
+  proof average_is_ball_count(pattern, beat)
   Performance { tick, flights }
 }
 
