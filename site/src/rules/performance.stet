@@ -5,6 +5,8 @@ import ./keyboard { Beats, Key, can_reach, hand_on, lowest_bounce, max_beats, ne
 import ./pattern { Pattern, never_collides }
 import ./tune { strike_delay, ticks_per_beat }
 
+part proofs/performance
+
 // One ball's journey, from the beat on which it's thrown to the beat on which it's thrown again.
 pub data Flight { thrown: Int, beats: Beats, key: Key }
 
@@ -32,26 +34,16 @@ spec fn land_apart(flights: [Flight]) -> Bool {
   }
 }
 
-// While all the balls follow a pattern, none is in the way of its next throw.
-proof fn lands_alone(flights: [Flight], pattern: Pattern, beat: Int) {
-  claim every it in flights {
-    if it.thrown != beat and it.belongs_to(pattern) {
-      it.landing() != beat + pattern.throw_on(beat).beats
-    }
-  }
-
-  prove every it in flights {
-    if it.thrown != beat {
-      it.thrown + pattern.throw_on(it.thrown).beats != beat + pattern.throw_on(beat).beats
-    }
-  } by {
-    never_collides(pattern, it.thrown, beat)
-  }
+// Each ball has one flight, and keeps its place in the list. `pattern` is the one that she's
+// juggling, or working her way into.
+pub type Performance {
+  pub readonly pattern: Pattern,
+  pub readonly tick: Int,
+  pub readonly flights: List<Flight>,
 }
-
-// Each ball has one flight, and keeps its place in the list.
-pub type Performance { pub readonly tick: Int, pub readonly flights: List<Flight> }
   claim @tick >= 0
+  // The stage has exactly the number of balls that the throws average to.
+  claim @flights.size == @pattern.balls
   // No two balls reach a hand on the same beat.
   claim land_apart(@flights)
   // No ball is dropped: each has been thrown, and hasn't missed its next throw.
@@ -61,10 +53,17 @@ pub type Performance { pub readonly tick: Int, pub readonly flights: List<Flight
 // Joins a pattern that has always been going on.
 pub fn Performance.new(pattern: Pattern, tick: Int) -> Performance {
   require tick >= 0
-  claim result.tick == tick and result.follows(pattern)
-  claim result.flights.size == pattern.balls
+  claim result.pattern == pattern and result.tick == tick and result.follows(pattern)
 
-  beat = tick / ticks_per_beat
+  Performance { pattern, tick, flights: in_play(pattern, tick / ticks_per_beat) }
+}
+
+// The pattern's own balls, just after its throw on `beat`.
+fn in_play(pattern: Pattern, beat: Int) -> List<Flight> {
+  claim result.size == pattern.balls and land_apart(result)
+  claim every it in result { it.thrown <= beat < it.landing() and it.belongs_to(pattern) }
+  claim every it in result { can_reach(hand_on(it.thrown), it.beats, it.key) }
+
   var flights = List<Flight>()
   for thrown in (beat - max_beats)..=beat {
     invariant every it in flights { it.thrown < thrown and beat < it.landing() }
@@ -82,17 +81,27 @@ pub fn Performance.new(pattern: Pattern, tick: Int) -> Performance {
   }
 
   proof average_is_ball_count(pattern, beat)
-  Performance { tick, flights }
+  flights
 }
 
 pub fn Performance.follows(self, pattern: Pattern) -> Bool {
   @flights.all(flight => flight.belongs_to(pattern))
 }
 
+pub fn Performance.can_work_into(self, pattern: Pattern) -> Bool { pattern.balls == @pattern.balls }
+
+// Heads for another pattern, and leaves each ball where it is.
+pub fn Performance.work_into(edit self, pattern: Pattern) {
+  require @can_work_into(pattern)
+  claim @pattern == pattern and @tick == old @tick and @flights == old @flights
+
+  @pattern = pattern
+}
+
 // Moves on one tick, and returns the ball that hits a key on it. This is where every note comes
 // from.
-pub fn Performance.step(edit self, pattern: Pattern) -> Flight? {
-  claim @tick == old @tick + 1 and @flights.size == old @flights.size
+pub fn Performance.step(edit self) -> Flight? {
+  claim @tick == old @tick + 1 and @pattern == old @pattern
   claim if result is some(struck) { @flights.has(struck) and struck.strike_tick() == @tick }
   claim every flight in @flights {
     if flight.strike_tick() == @tick { result == flight }
@@ -103,12 +112,18 @@ pub fn Performance.step(edit self, pattern: Pattern) -> Flight? {
     if @tick / ticks_per_beat < flight.landing() { @flights[ball] == flight }
   }
 
-  claim if (old self).follows(pattern) { @follows(pattern) }
+  // A ball is thrown on the beat that it lands, and never above the highest throw.
+  claim every ball, flight in @flights {
+    flight == old @flights[ball]
+      or (flight.thrown == old @flights[ball].landing() and flight.beats <= @pattern.highest)
+  }
+
+  claim if (old self).follows(@pattern) { @follows(@pattern) }
 
   beat = (@tick + 1) / ticks_per_beat
   if @flights.find_where(flight => flight.landing() == beat) is some(ball) {
-    proof lands_alone(@flights, pattern, beat)
-    @flights[ball] = next_flight(@flights, pattern, beat)
+    proof lands_alone(@flights, @pattern, beat)
+    @flights[ball] = next_flight(@flights, ball, @pattern, beat)
   }
 
   @tick += 1
@@ -117,34 +132,34 @@ pub fn Performance.step(edit self, pattern: Pattern) -> Flight? {
 
 // Makes the pattern's own throw if it can. If a ball from an earlier pattern is in the way, this
 // one stands in for the first of the pattern's balls that's missing, and plays its note.
-fn next_flight(flights: [Flight], pattern: Pattern, beat: Int) -> Flight {
-  proved require every flight in flights { flight.thrown < beat }
-  claim result.thrown == beat and result.beats > 0
+fn next_flight(flights: [Flight], ball: Int, pattern: Pattern, beat: Int) -> Flight {
+  proved require flights.size == pattern.balls and land_apart(flights)
+  proved require 0 <= ball < flights.size and flights[ball].landing() == beat
+  claim result.thrown == beat and 0 < result.beats <= pattern.highest
   claim can_reach(hand_on(beat), result.beats, result.key)
   claim every flight in flights { flight.landing() != result.landing() }
 
   own = flight_on(pattern, beat)
   if own.beats > 0 and is_free(flights, own.landing()) { return own }
-  for beats in 1..max_beats {
-    if is_free(flights, beat + beats) and key_due(pattern, beat + beats, beat) is some(key) {
-      return Flight { thrown: beat, beats, key: nearest_in_reach(hand_on(beat), beats, key) }
-    }
-  }
+  missing = first_missing(flights, ball, in_play(pattern, beat), beat)
+  beats = missing.landing() - beat
+  Flight { thrown: beat, beats, key: nearest_in_reach(hand_on(beat), beats, missing.key) }
+}
 
-  // No earlier throw can land this late, so it's always free.
-  Flight { thrown: beat, beats: max_beats, key: own.key }
+// Of the `wanted` flights, the first to land where no ball is going to. There always is one, since
+// the ball in her hand isn't going anywhere yet.
+fn first_missing(flights: [Flight], ball: Int, wanted: [Flight], beat: Int) -> Flight {
+  proved require flights.size == wanted.size and land_apart(flights) and land_apart(wanted)
+  proved require 0 <= ball < flights.size and flights[ball].landing() == beat
+  proved require every it in wanted { it.thrown <= beat < it.landing() }
+  claim never panics except [Flight.landing]
+  claim wanted.has(result) and is_free(flights, result.landing())
+
+  proof one_is_missing(flights, ball, wanted, beat)
+  wanted.filter(it => is_free(flights, it.landing())).min_by(it => it.landing())
+    else panic("there are as many balls as landings")
 }
 
 fn is_free(flights: [Flight], landing: Int) -> Bool {
   flights.all(flight => flight.landing() != landing)
-}
-
-// The key of the pattern's ball that lands on `landing`, if it's been thrown by `now`.
-fn key_due(pattern: Pattern, landing: Int, now: Int) -> Key? {
-  for thrown in (landing - max_beats)..=now {
-    flight = flight_on(pattern, thrown)
-    if flight.landing() == landing { return flight.key }
-  }
-
-  none
 }

@@ -5,12 +5,12 @@ import ./samples { pattern_of }
 import ./tune { melody, ticks_in_loop }
 
 // Plays one loop from its start, and gives what was heard, as `melody` does.
-fn hear_loop(edit show: Performance, pattern: Pattern) -> List<(Int, Key)> {
-  ticks = ticks_in_loop(pattern)
-  while (show.tick + 1) % ticks != 0 { _ = show.step(pattern) }
+fn hear_loop(edit show: Performance) -> List<(Int, Key)> {
+  ticks = ticks_in_loop(show.pattern)
+  while (show.tick + 1) % ticks != 0 { _ = show.step() }
   var heard = List<(Int, Key)>()
   for tick in 0..ticks {
-    if show.step(pattern) is some(flight) { heard.push((tick, flight.key)) }
+    if show.step() is some(flight) { heard.push((tick, flight.key)) }
   }
 
   heard
@@ -35,7 +35,7 @@ test "a performance has its pattern's balls, and plays its tune" (
   pattern = any_pattern(balls, length, seed)
   var show = Performance(pattern, start)
   expect show.flights.size == balls
-  expect hear_loop(edit show, pattern) == melody(pattern)
+  expect hear_loop(edit show) == melody(pattern)
 }
 
 test "after any change of pattern, the juggler is in the new one within eighteen beats" (
@@ -46,19 +46,32 @@ test "after any change of pattern, the juggler is in the new one within eighteen
 ) {
   next = any_pattern(balls, lengths.1, seeds.1)
   var show = Performance(any_pattern(balls, lengths.0, seeds.0), start)
-  for _ in 0..18 * ticks_per_beat { _ = show.step(next) }
+  show.work_into(next)
+  for _ in 0..18 * ticks_per_beat { _ = show.step() }
   expect show.follows(next)
-  expect hear_loop(edit show, next) == melody(next)
+  expect hear_loop(edit show) == melody(next)
 }
 
 test "going from a cascade to a shower takes one throw that is in neither" {
-  shower = pattern_of("5151")
   var show = Performance(pattern_of("3333"), 6)
+  show.work_into(pattern_of("5151"))
   var thrown = List<Int>()
   for beat in 4..10 {
-    for _ in 0..ticks_per_beat { _ = show.step(shower) }
+    for _ in 0..ticks_per_beat { _ = show.step() }
     thrown.extend(show.flights.filter(it => it.thrown == beat).map(it => Int(it.beats)))
   }
 
   expect thrown == [5, 2, 5, 1, 5, 1]
+}
+
+test "when the highest throw is lowered, she's under it from her very next throw" {
+  var show = Performance(pattern_of("9111"), each(0..8))
+  changed = show.tick / ticks_per_beat
+  show.work_into(pattern_of("4233", highest: 4))
+  for _ in 0..18 * ticks_per_beat {
+    _ = show.step()
+    expect show.flights.all(it => it.thrown <= changed or it.beats <= 4)
+  }
+
+  expect show.follows(show.pattern)
 }

@@ -13,6 +13,9 @@ pub var is_playing = not Window.matches_media("(prefers-reduced-motion: reduce)"
 pub var has_sound = false
 var performance = Performance(studio.pattern, 0)
 
+// The stage and the score are of one pattern.
+tested claim @performance.pattern == studio.pattern
+
 // How far it is from the performance's tick to the next, from 0 to 1.
 var part_of_tick = 0.0
 var gravity = gravity_for(studio.pattern.highest)
@@ -47,9 +50,12 @@ pub fn play_aloud() {
 task join_pattern {
   restart on studio.pattern
 
-  has_its_balls = @performance.flights.size == studio.pattern.balls
-  can_go_on = has_its_balls and (@is_playing or @performance.follows(studio.pattern))
-  if not can_go_on { cut_to(@performance.tick) }
+  pattern = studio.pattern
+  if @performance.can_work_into(pattern) and (@is_playing or @performance.follows(pattern)) {
+    @performance.work_into(pattern)
+  } else {
+    cut_to(@performance.tick)
+  }
 }
 
 // Goes to just before the start of the loop, so that its first note is still to come.
@@ -88,7 +94,7 @@ pub fn advance(seconds: F64, now: F64) {
   @part_of_tick += seconds / tempo.tick_seconds()
   while @part_of_tick >= 1.0 {
     @part_of_tick -= 1.0
-    struck = @performance.step(pattern) else continue
+    struck = @performance.step() else continue
     struck_at = now - @part_of_tick * tempo.tick_seconds()
     if @has_sound { Speaker.play(mood, struck.key, struck.beats, struck_at) }
   }
