@@ -29,6 +29,7 @@ It’s written in Stet, whose pages are experimental, and has been tried only in
 | A note sounds only when a ball hits its key. | The page asks for a note only when a step of the performance has reported a strike, and asks for that key. A step reports a ball exactly when it’s due on its key. | That the ball is drawn on the key at that moment, that the note is in tune and in time, and that the WAV file’s notes are the strikes. |
 | A mutation swaps two landing times, and changes the tune. | It changes just those two throws, and each one that’s offered has different notes or timing. | Working out a pattern’s notes, and that every such mutation is offered. |
 | No mutation that’s offered disturbs a locked throw. | Of every offer. Regrowing, aiming and typing a pattern keep the locks too. | That the buttons use those functions, and that a choice is dimmed only if no pattern could fit around the locks. |
+| A locked throw is really made. | On its beat, at its height and its key, even while she works her way into a changed pattern. | That she gives up and cuts to the pattern only if there’s no way to make it. |
 
 The proof about notes relies on Stet’s experimental model of a page. A grown or a mutated pattern is
 proved valid from the one that it was swapped from. The plain pattern that growing starts with, and
@@ -49,7 +50,9 @@ The tunes have been measured, but nobody has listened to them yet.
   locks along with everything else, and Undo brings them back.
 - New balls, height or length regrow the pattern. A new mood or tempo doesn’t.
 - For a few beats after a change, she may make throws that are in neither pattern, and their bounces
-  sound too. A new number of balls, or a change while paused, cuts straight to the new pattern.
+  sound too. She never gives up a locked throw for one of those.
+- A new number of balls, or a change while paused, cuts straight to the new pattern. So does a new
+  length or a new lock, if the balls in the air leave no way to make a locked throw.
 - A video is filmed as the piece plays, for at least eight seconds of whole loops. Changing the piece,
   pausing, muting or leaving the tab cancels it. It’s an MP4 or a WebM, as the browser allows.
 

@@ -1,4 +1,4 @@
-import test_tabs { css, open_tab }
+import test_tabs { css, open_tab, wait }
 import ./helpers { DarkProjector, last_scene, numbers }
 import ./stage/projector { Projector }
 
@@ -38,4 +38,25 @@ test "a classic doesn't override a lock" {
   expect tab.is_visible("That would change the locked throw on beat 1. Unlock it first.")
   tab.click("7531")
   expect numbers(tab) == "75317531" and tab.texts(css(".note.locked")) == ["F"]
+}
+
+test "a locked throw is made on the way into a typed pattern, with no ball jumping" {
+  tab = open_tab("/?piece=sunny.lively.5.5151.hhEh")
+  before = last_scene().flights
+  tab.type("Siteswap", "1551")
+  tab.click("Juggle it")
+  expect numbers(tab) == "15511551" and last_scene().flights == before
+  wait(750ms)
+  expect last_scene().flights.any(it => (it.thrown, it.beats, it.key) == (2, 5, 4))
+}
+
+test "locking a throw that no ball can now get to cuts to the pattern, so that it's made" {
+  tab = open_tab("/?piece=sunny.lively.5.5151.hhhh")
+  tab.type("Siteswap", "1551")
+  tab.click("Juggle it")
+  wait(450ms)
+  expect last_scene().flights.all(it => it.landing() != 2)
+  tab.click("Lock beat 3")
+  wait(300ms)
+  expect last_scene().flights.any(it => (it.thrown, it.beats) == (2, 5))
 }

@@ -35,6 +35,29 @@ pub proof fn average_is_ball_count(pattern: Pattern, beat: Int) {
   repeats(pattern, -1 - max_beats, 0, -1)
 }
 
+// No run of throws leaves more balls in the air than there are.
+pub proof fn never_more_balls(pattern: Pattern, from: Int, beat: Int) {
+  decreases (beat - max_beats - from).abs()
+  claim landing_after(pattern, from, beat + 1, beat) <= pattern.balls
+
+  if from < beat - max_beats {
+    forgets(pattern, from, beat + 1, beat)
+    never_more_balls(pattern, from + 1, beat)
+  } else if from > beat - max_beats {
+    starts_earlier(pattern, from, beat + 1, beat)
+    never_more_balls(pattern, from - 1, beat)
+  } else {
+    average_is_ball_count(pattern, beat)
+  }
+}
+
+proof fn starts_earlier(pattern: Pattern, from: Int, to: Int, beat: Int) {
+  decreases to - from
+  claim landing_after(pattern, from, to, beat) <= landing_after(pattern, from - 1, to, beat)
+
+  if from < to { starts_earlier(pattern, from, to - 1, beat) }
+}
+
 // How many beats the throws on the beats `from..to` still have to fly after `beat`, in all.
 spec fn time_left(pattern: Pattern, from: Int, to: Int, beat: Int) -> Int {
   decreases to - from

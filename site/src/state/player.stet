@@ -46,7 +46,7 @@ pub fn play_aloud() {
 }
 
 // While the show goes on, the juggler works her own way into a new pattern. She can't do that if
-// she's paused, or has the wrong number of balls.
+// she's paused, has the wrong number of balls, or would miss a locked throw.
 task join_pattern {
   restart on studio.pattern
 

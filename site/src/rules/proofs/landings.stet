@@ -1,4 +1,4 @@
-// The lemmas behind a performance's claims.
+// Lemmas about the beats on which balls land.
 part of performance
 
 // While all the balls follow a pattern, none is in the way of its next throw.
