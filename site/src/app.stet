@@ -1,5 +1,6 @@
 import widgets/toasts
 import widgets/tooltips
+import ./rules/performance { Performance }
 import ./sound/speaker { Speaker, WebSpeaker }
 import ./stage/camera { Camera, WebCamera }
 import ./stage/projector { CanvasProjector, Projector }
@@ -18,8 +19,9 @@ import ./views/typing { Typing }
 
 with Camera = WebCamera {}, Projector = CanvasProjector {}, Speaker = WebSpeaker {}
 
-// Nothing but a ball's strike makes a note, as `advance` claims.
-claim never uses Speaker.play except [player.advance]
+// Nothing but a ball's strike makes a note, and no strike goes unheard, as `play_tick` claims.
+claim never uses Speaker.play except [player.play_tick]
+claim never uses Performance.step except [player.play_tick]
 
 view Page() {
   <main class="page dark mood-{studio.piece.mood.name}" on.keydown={commands.press(event)}>

@@ -83,19 +83,32 @@ task perform {
   }
 }
 
-pub fn advance(seconds: F64, now: F64) {
-  // A note sounds only when a ball hits a key, and it's that key's note.
-  claim before Speaker.play(_, key, _, _) {
-    last Performance.step returned some(ball) and ball.key == key
-  }
-
-  Piece { pattern, mood, tempo } = studio.piece
+fn advance(seconds: F64, now: F64) {
+  Piece { pattern, tempo, .. } = studio.piece
   @gravity = mix(@gravity, gravity_for(pattern.highest), seconds * 2.0)
   @part_of_tick += seconds / tempo.tick_seconds()
   while @part_of_tick >= 1.0 {
     @part_of_tick -= 1.0
-    struck = @performance.step() else continue
-    struck_at = now - @part_of_tick * tempo.tick_seconds()
-    if @has_sound { Speaker.play(mood, struck.key, struck.beats, struck_at) }
+    play_tick(now - @part_of_tick * tempo.tick_seconds())
   }
+}
+
+// `moment` is when the tick fell, in seconds on the clock of the frames.
+pub fn play_tick(moment: F64) {
+  // A note sounds only when a ball hits a key. It's that key's note, in the piece's mood.
+  claim before Speaker.play(_, key, beats, _) {
+    last Performance.step returned some(ball) and ball.key == key and ball.beats == beats
+  }
+
+  claim before Speaker.play(mood, _, _, at) {
+    mood == old studio.piece.mood and identical(at, moment)
+  }
+
+  // Each strike sounds exactly once, unless the page is muted, and then none does.
+  claim Performance.step.calls.size == 1
+  claim Speaker.play.calls.size == Int(old @has_sound and Performance.step returned some(_))
+
+  (mood, is_aloud) = (studio.piece.mood, @has_sound)
+  struck = @performance.step() else return
+  if is_aloud { Speaker.play(mood, struck.key, struck.beats, moment) }
 }
