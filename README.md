@@ -16,7 +16,7 @@ It’s written in Stet, whose pages are experimental, and has been tried only in
 
     stet run --watch    # serves it at http://127.0.0.1:8080
     stet prove          # proves the claims
-    stet test           # runs the tests, some of them in Chromium
+    stet test --scripts # runs the tests, some of them in Chromium, and one by Python
     stet release        # writes site/dist, to be served at the top of a site
 
 ## The rules, and how they’re checked
