@@ -28,7 +28,7 @@ It’s written in Stet, whose pages are experimental, and has been tried only in
 | A bounce is aimed at a key within reach. | Of every pattern, and of every ball in play. | That a 5 reaches five keys either side of its hand, and so on. |
 | A note sounds only when a ball hits its key. | The page asks for a note only when a step of the performance has reported a strike, and asks for that key in the piece’s mood. Each strike sounds exactly once, unless the page is muted. A step reports a ball exactly when it’s due on its key. | That the ball is drawn on the key at that moment, that the note is in tune and in time, and that the WAV file’s notes are the strikes. |
 | A mutation swaps two landing times, and changes the tune. | It changes just those two throws, and each one that’s offered has different notes or timing. | Working out a pattern’s notes, and that every such mutation is offered. |
-| No mutation that’s offered disturbs a locked throw. | Of every offer. Regrowing, aiming and typing a pattern keep the locks too. | That the buttons use those functions, and that a choice is dimmed only if no pattern could fit around the locks. |
+| No mutation that’s offered disturbs a locked throw. | Of every offer. Regrowing, aiming, typing a pattern and a new mood or tempo keep the locks too, whichever button or key asks for them. | That a choice is dimmed only if no pattern could fit around the locks. |
 | A locked throw is really made. | On its beat, at its height and its key, even while she works her way into a changed pattern. | That she gives up and cuts to the pattern only if there’s no way to make it. |
 
 The proof about notes relies on Stet’s experimental model of a page. A grown or a mutated pattern is

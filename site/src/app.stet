@@ -23,6 +23,14 @@ with Camera = WebCamera {}, Projector = CanvasProjector {}, Speaker = WebSpeaker
 claim never uses Speaker.play except [player.play_tick]
 claim never uses Performance.step except [player.play_tick]
 
+// A change keeps the locked throws, unless it's to the locks themselves or it opens a kept piece.
+claim never uses studio.change_to except [
+  studio.revise,
+  studio.toggle_lock,
+  studio.unlock_all,
+  keeping.perform,
+]
+
 view Page() {
   <main class="page dark mood-{studio.piece.mood.name}" on.keydown={commands.press(event)}>
     <header class="masthead">

@@ -3,7 +3,7 @@ import math { tau }
 import random { Rng }
 import ./keyboard { Key, last_key }
 import ./mood { steps_per_octave }
-import ./pattern { Pattern, keeps_locks }
+import ./pattern { Pattern, same_locks }
 import ./tune { notes, ticks_in_loop }
 
 // Each chord is given by its root's step in the scale, and lasts a bar.
@@ -17,7 +17,7 @@ pub fn compose(take pattern: Pattern, edit rng: Rng) -> Pattern {
   claim result.balls == pattern.balls and result.highest == pattern.highest
   claim result.throws.size == pattern.throws.size
   claim every slot, throw in pattern.throws { result.throws[slot].beats == throw.beats }
-  claim keeps_locks(pattern.throws, result.throws)
+  claim same_locks(pattern.throws, result.throws)
 
   roots = progressions[rng.below(progressions.size)]
   phase = rng.float()

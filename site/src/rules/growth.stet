@@ -2,7 +2,7 @@
 import random { Rng }
 import ./composer { compose }
 import ./keyboard { Beats, hand_on }
-import ./pattern { Balls, Highest, Length, Pattern, Throw, keeps_locks, landing_slot }
+import ./pattern { Balls, Highest, Length, Pattern, Throw, keeps_locks, landing_slot, same_locks }
 
 // What the juggler asks for.
 pub data Recipe { balls: Balls, highest: Highest, length: Length }
@@ -22,14 +22,14 @@ const swaps_per_growth = 120
 // Gives none if the recipe can't be juggled around the locks.
 pub fn regrow(current: Pattern, recipe: Recipe, edit rng: Rng) -> Pattern? {
   claim if result is some(grown) {
-    recipe_of(grown) == recipe and keeps_locks(current.throws, grown.throws)
+    recipe_of(grown) == recipe and same_locks(current.throws, grown.throws)
   }
 
   var wanderer = try flattest(current.throws, recipe)
   var best = wanderer, best_interest = Int.min_value()
   for _ in 0..swaps_per_growth {
-    invariant recipe_of(wanderer) == recipe and keeps_locks(current.throws, wanderer.throws)
-    invariant recipe_of(best) == recipe and keeps_locks(current.throws, best.throws)
+    invariant recipe_of(wanderer) == recipe and same_locks(current.throws, wanderer.throws)
+    invariant recipe_of(best) == recipe and same_locks(current.throws, best.throws)
 
     swap = rng.choice(wanderer.swaps()) else break
     wanderer = wanderer.swapped(swap)
@@ -68,7 +68,7 @@ pub fn can_grow(current: Pattern, recipe: Recipe) -> Bool {
 // doesn't fit the recipe, nothing does.
 fn flattest(earlier: [Throw], recipe: Recipe) -> Pattern? {
   claim if result is some(made) {
-    recipe_of(made) == recipe and keeps_locks(earlier, made.throws)
+    recipe_of(made) == recipe and same_locks(earlier, made.throws)
   }
 
   length = recipe.length

@@ -94,6 +94,11 @@ pub fn keeps_locks(before: [Throw], after: [Throw]) -> Bool {
   true
 }
 
+// No lock is lost, and none is added.
+pub spec fn same_locks(before: [Throw], after: [Throw]) -> Bool {
+  keeps_locks(before, after) and keeps_locks(after, before)
+}
+
 pub fn Pattern.toggle_lock(edit self, slot: Int) {
   require 0 <= slot < @throws.size
   spec before = old @throws[slot]
@@ -110,7 +115,7 @@ pub fn Pattern.can_aim(self, slot: Int, key: Key) -> Bool {
 
 // Sends a throw to another key. It does nothing if the throw is locked or can't get there.
 pub fn Pattern.aim(edit self, slot: Int, key: Key) {
-  claim keeps_locks(old @throws, @throws)
+  claim same_locks(old @throws, @throws)
   claim if (old self).can_aim(slot, key) {
     @throws == (old @throws).with_item_at(slot, Throw { ..old @throws[slot], key })
   } else {
@@ -146,7 +151,7 @@ pub fn Pattern.swapped(self, swap: Swap) -> Pattern {
     slot == first or slot == second or result.throws[slot] == throw
   }
 
-  claim keeps_locks(@throws, result.throws)
+  claim same_locks(@throws, result.throws)
 
   (early, late) = (swap.slot, @partner(swap))
   var throws = copy @throws

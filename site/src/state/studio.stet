@@ -8,7 +8,7 @@ import ../rules/growth { Recipe, recipe_of }
 import ../rules/keyboard { Key }
 import ../rules/mood { Mood }
 import ../rules/notation { read_pattern }
-import ../rules/pattern { Swap }
+import ../rules/pattern { Swap, keeps_locks }
 import ../rules/piece { Piece, Tempo, opening }
 
 pub var piece = linked_piece() else draft() else opening()
@@ -51,7 +51,17 @@ fn settle_link() {
   router.replace("/")
 }
 
-pub fn change_to(take next: Piece) {
+// Puts another piece on the stage, with its own locks in place of this one's.
+pub fn open(take other: Piece) { change_to(other) }
+
+// Changes the piece around its locks. Each caller has to prove that it does.
+fn revise(take next: Piece) {
+  proved require keeps_locks(@piece.pattern.throws, next.pattern.throws)
+
+  change_to(next)
+}
+
+fn change_to(take next: Piece) {
   if next != @piece { @history.record(replace(edit @piece, next)) }
   drop_lost_selection()
 }
@@ -83,7 +93,7 @@ pub fn toggle_lock(slot: Int) {
 pub fn aim(slot: Int, key: Key) {
   var next = @piece
   next.pattern.aim(slot, key)
-  change_to(next)
+  revise(next)
 }
 
 pub fn unlock_all() {
@@ -95,13 +105,11 @@ pub fn unlock_all() {
   change_to(next)
 }
 
-pub fn set_mood(mood: Mood) { change_to(Piece { ..@piece, mood }) }
-pub fn set_tempo(tempo: Tempo) { change_to(Piece { ..@piece, tempo }) }
+pub fn set_mood(mood: Mood) { revise(Piece { ..@piece, mood }) }
+pub fn set_tempo(tempo: Tempo) { revise(Piece { ..@piece, tempo }) }
 
 pub fn mutate(swap: Swap) {
-  if @pattern.can_swap(swap) {
-    change_to(Piece { ..@piece, pattern: @pattern.swapped(swap) })
-  }
+  if @pattern.can_swap(swap) { revise(Piece { ..@piece, pattern: @pattern.swapped(swap) }) }
 }
 
 pub fn regrow() { grow(@recipe) }
@@ -109,13 +117,13 @@ pub fn regrow() { grow(@recipe) }
 pub fn grow(wanted: Recipe) {
   var rng = fresh_rng()
   grown = growth.regrow(@pattern, wanted, edit rng) else return
-  change_to(Piece { ..@piece, pattern: grown })
+  revise(Piece { ..@piece, pattern: grown })
 }
 
 // Takes up a pattern that has been typed, and gives it a tune. It fails with a Mistake.
 pub fn adopt(text: Str) {
   var rng = fresh_rng()
-  change_to(Piece { ..@piece, pattern: compose(read_pattern(text, @pattern), edit rng) })
+  revise(Piece { ..@piece, pattern: compose(read_pattern(text, @pattern), edit rng) })
 }
 
 fn fresh_rng() -> random.Rng { random.new(Random.below(1 << 40)) }

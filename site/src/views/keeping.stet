@@ -56,7 +56,7 @@ pub view Shelf() {
 }
 
 fn perform(piece: Piece) {
-  studio.change_to(piece)
+  studio.open(piece)
   Window.scroll_into_view("stage")
 }
 
