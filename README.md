@@ -26,15 +26,15 @@ It’s written in Stet, whose pages are experimental, and has been tried only in
 | No two balls reach a hand on the same beat. | Of every pattern, however it was made and over any number of loops. Also of the balls in play, even while the pattern changes under them. | That they’re drawn where the rules put them. |
 | The throws average exactly to the ball count, and none is above the highest throw. | Of every pattern, and that a performance of it has exactly that many balls in play. No throw that she makes on the way into a pattern is above its highest. | That they’re all drawn. |
 | A bounce is aimed at a key within reach. | Of every pattern, and of every ball in play. | That a 5 reaches five keys either side of its hand, and so on. |
-| A note sounds only when a ball hits its key. | The page asks for a note only when a step of the performance has reported a strike, and asks for that key in the piece’s mood. Each strike sounds exactly once, unless the page is muted. A step reports a ball exactly when it’s due on its key. | That the ball is drawn on the key at that moment, that the note is in tune and in time, and that the WAV file’s notes are the strikes. |
-| A mutation swaps two landing times, and changes the tune. | It changes just those two throws, and each one that’s offered has different notes or timing. | Working out a pattern’s notes, and that every such mutation is offered. |
+| A note sounds only when a ball hits its key. | The page asks for a note only when a step of the performance has reported a strike, and asks for that key in the piece’s mood. Each strike sounds exactly once, unless the page is muted. A step reports a ball exactly when it’s due on its key. The notes that the score and the WAV file are written from are just the pattern’s strikes. | That the ball is drawn on the key at that moment, that the note is in tune and in time, and that the score and the WAV file show and play those notes. |
+| A mutation swaps two landing times, and changes the tune. | It changes just those two throws, each one that’s offered has different notes or timing, and every such mutation is offered. | Which trades are allowed at all. |
 | No mutation that’s offered disturbs a locked throw. | Of every offer. Regrowing, aiming, typing a pattern and a new mood or tempo keep the locks too, whichever button or key asks for them. | That a choice is dimmed only if no pattern could fit around the locks. |
 | A locked throw is really made. | On its beat, at its height and its key, even while she works her way into a changed pattern. | That she gives up and cuts to the pattern only if there’s no way to make it. |
 
 The proof about notes relies on Stet’s experimental model of a page. A grown or a mutated pattern is
 proved valid from the one that it was swapped from. The plain pattern that growing starts with, and
-one that’s typed, saved or linked, goes through a check that’s proved to let no bad pattern in. That
-the check lets the good ones in is tested.
+one that’s typed, saved or linked, goes through a check that’s proved to let every good pattern in, and
+no bad one.
 
 Saving, links, Undo and the layout are tested. Filming is tested with a stand-in for the browser’s
 recorder. One real video was checked by hand, for its rhythm and for sound that matches the picture.

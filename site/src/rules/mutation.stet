@@ -5,6 +5,10 @@ import ./tune { melody }
 
 pub data Mutation { swap: Swap, outcome: Pattern }
 
+spec fn is_audible(pattern: Pattern, swap: Swap) -> Bool {
+  pattern.can_swap(swap) and melody(pattern.swapped(swap)) != melody(pattern)
+}
+
 // Every swap that can be heard. Two throws at one key may trade landings and play the same tune.
 pub fn mutations(pattern: Pattern) -> List<Mutation> {
   claim every offer in result {
@@ -13,9 +17,21 @@ pub fn mutations(pattern: Pattern) -> List<Mutation> {
 
   claim every offer in result { keeps_locks(pattern.throws, offer.outcome.throws) }
   claim every offer in result { melody(offer.outcome) != melody(pattern) }
+  claim every swap: Swap {
+    if is_audible(pattern, swap) {
+      any offer in result { offer.swap == swap }
+    }
+  }
 
   var found = List<Mutation>()
-  for swap in pattern.swaps() {
+  swaps = pattern.swaps()
+  for done, swap in swaps {
+    invariant every earlier in swaps[..done] {
+      if is_audible(pattern, earlier) {
+        any offer in found { offer.swap == earlier }
+      }
+    }
+
     outcome = pattern.swapped(swap)
     if melody(outcome) != melody(pattern) { found.push(Mutation { swap, outcome }) }
   }
@@ -28,6 +44,10 @@ pub fn mutations(pattern: Pattern) -> List<Mutation> {
 pub fn offers(pattern: Pattern, slot: Int?) -> List<Mutation> {
   claim every offer in result { keeps_locks(pattern.throws, offer.outcome.throws) }
   claim every offer in result { melody(offer.outcome) != melody(pattern) }
+  claim is_permutation(
+    result,
+    mutations(pattern).filter(offer => slot.map(it => offer.changes(it)) else true),
+  )
 
   var found = mutations(pattern)
   if slot is some(chosen) { found.retain(offer => offer.changes(chosen)) }

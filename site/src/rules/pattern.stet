@@ -39,10 +39,16 @@ pub type Pattern {
   claim every throw in @throws { throw.beats <= @highest }
   claim every slot, throw in @throws { can_reach(hand_on(slot), throw.beats, throw.key) }
 
-// Returns none unless the throws keep every rule above.
+// Returns none unless the throws keep every rule above, and refuses nothing else.
 pub fn Pattern.of(balls: Balls, highest: Highest, take throws: List<Throw>) -> Pattern? {
   claim if result is some(made) {
     made.balls == balls and made.highest == highest and made.throws == throws
+  }
+
+  claim every pattern: Pattern {
+    if pattern.balls == balls and pattern.highest == highest and pattern.throws == throws {
+      result is not none
+    }
   }
 
   if Length.of(throws.size) is none or find_collision(throws) is not none { return none }

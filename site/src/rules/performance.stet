@@ -4,7 +4,7 @@
 import ./average { average_is_ball_count, landing_after, landing_of, lands_apart, never_more_balls }
 import ./keyboard { Beats, Key, can_reach, hand_on, lowest_bounce, max_beats, nearest_in_reach }
 import ./pattern { Pattern, keeps_locks, never_collides }
-import ./tune { strike_delay, ticks_per_beat }
+import ./tune { Note, notes, strike_delay, ticks_in_loop, ticks_per_beat }
 
 part proofs/landings
 part proofs/locks
@@ -262,4 +262,13 @@ fn first_missing(flights: [Flight], ball: Int, wanted: [Flight], beat: Int) -> F
 
 fn is_free(flights: [Flight], landing: Int) -> Bool {
   flights.all(flight => flight.landing() != landing)
+}
+
+// The score and the WAV file are written from a pattern's notes, and the stage plays its flights.
+// This is why they agree: in any loop, a throw strikes on its note's tick and its note's key.
+pub proof fn strikes_as_written(pattern: Pattern, flight: Flight, note: Note) {
+  require flight.belongs_to(pattern) and notes(pattern).has(note)
+  require flight.thrown.floor_mod(pattern.throws.size) == note.slot
+  claim flight.key == note.key
+  claim flight.strike_tick() is some(tick) and tick.floor_mod(ticks_in_loop(pattern)) == note.tick
 }

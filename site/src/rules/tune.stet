@@ -22,8 +22,28 @@ pub fn ticks_in_loop(pattern: Pattern) -> Int { pattern.length() * ticks_per_bea
 // The tick is counted from the start of the loop, and the slot is that of the throw which plays it.
 pub data Note { tick: Int, key: Key, slot: Int, beats: Beats }
 
+pub spec fn is_note_of(pattern: Pattern, note: Note) -> Bool {
+  if not (0 <= note.slot < pattern.throws.size) { return false }
+  throw = pattern.throws[note.slot]
+  throw.bounces()
+    and note.key == throw.key
+    and note.beats == throw.beats
+    and note.tick
+      == (note.slot * ticks_per_beat + strike_delay(throw.beats)) % ticks_in_loop(pattern)
+}
+
 // One loop's notes, in the order that they're heard.
 pub fn notes(pattern: Pattern) -> List<Note> {
+  claim result.size == pattern.throws.count(throw => throw.bounces())
+  claim every note in result { is_note_of(pattern, note) }
+  claim every slot, throw in pattern.throws {
+    if throw.bounces() {
+      any note in result { note.slot == slot }
+    }
+  }
+
+  claim every later in 1..result.size { result[later - 1].tick <= result[later].tick }
+
   var found = List<Note>()
   for slot, throw in pattern.throws {
     if not throw.bounces() { continue }
