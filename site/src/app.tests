@@ -1,5 +1,5 @@
 import test_tabs { BrowserTab, TestColor, css, open_blank_tab, open_tab, wait }
-import ./helpers { DarkProjector }
+import ./helpers { DarkProjector, expect_one_piece_shown }
 import ./stage/projector { Projector }
 
 with test_tabs
@@ -80,4 +80,5 @@ test "nothing that's done at random breaks the page" with Projector = DarkProjec
   tab = open_tab("/")
   tab.set_frame_rate(4)
   tab.run_random_steps(80)
+  expect_one_piece_shown(tab)
 }

@@ -2,6 +2,8 @@
 import test_tabs { BrowserTab, css }
 import ./rules/keyboard { Beats, Key }
 import ./rules/mood { Mood }
+import ./rules/piece { Piece }
+import ./rules/tune { notes }
 import ./sound/speaker { Speaker }
 import ./stage/projector { Projector }
 import ./stage/scene { Scene }
@@ -32,4 +34,19 @@ pub fn shown_numbers() -> Text { last_scene().numbers.map(number => "{number}").
 // The names of all the notes that have been played.
 pub fn heard() -> List<Text> {
   Speaker.play.calls.map(call => call.args.mood.note_name(call.args.key))
+}
+
+// The page saves its piece at every change.
+pub fn piece_in(tab: BrowserTab) -> Piece {
+  Piece.from_code(tab.stored(:local, "draft") else "") else panic("the draft isn't a piece")
+}
+
+// The score, the stage and what's saved are all of the same piece.
+pub fn expect_one_piece_shown(tab: BrowserTab) {
+  Piece { pattern, mood, .. } = piece_in(tab)
+  expect numbers(tab) == pattern.numbers() and shown_numbers() == pattern.numbers()
+  expect last_scene().mood == mood and last_scene().flights.size == pattern.balls
+  expect tab.texts(css(".locked .throw"))
+    == pattern.throws.filter(throw => throw.is_locked).map(throw => "{throw.beats}")
+  expect tab.texts(css(".note")) == notes(pattern).map(note => mood.letter(note.key))
 }
