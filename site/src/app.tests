@@ -1,5 +1,7 @@
 import test_tabs { BrowserTab, TestColor, css, open_blank_tab, open_tab, wait }
 import ./helpers { DarkProjector, expect_one_piece_shown }
+import ./rules/piece { Piece }
+import ./stage/motion { ball_at, gravity_for }
 import ./stage/projector { Projector }
 
 with test_tabs
@@ -81,4 +83,24 @@ test "nothing that's done at random breaks the page" with Projector = DarkProjec
   tab.set_frame_rate(4)
   tab.run_random_steps(80)
   expect_one_piece_shown(tab)
+}
+
+test "all of seven balls are drawn, each in its own color and where the rules put it" {
+  code = "sunny.easy.9.9757.cfhl"
+  tab = open_blank_tab()
+  tab.set_reduced_motion(true)
+  tab.visit("/?piece={code}")
+  pattern = Piece.from_code(code)?.pattern else panic("it's valid")
+  flights = Performance(pattern, 0).flights
+  colors = [
+    (250, 91, 66), (250, 207, 66), (66, 250, 226), (250, 66, 183), (66, 152, 250), (140, 250, 66),
+    (152, 66, 250),
+  ]
+  for ball, (red, green, blue) in colors {
+    center = ball_at(flights[ball], 0.0, :sunny, gravity_for(9))
+    color = stage_color(tab, center.x + 2.0, center.y + 2.0)
+
+    // The glow of a ball nearby tints it a little.
+    expect (color.r - red).abs() + (color.g - green).abs() + (color.b - blue).abs() < 20
+  }
 }

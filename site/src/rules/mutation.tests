@@ -1,3 +1,5 @@
+import random
+import ./growth { Recipe, regrow }
 import ./samples { pattern_of }
 
 fn offered(pattern: Pattern) -> List<Text> {
@@ -20,4 +22,41 @@ test "a swap that can't be heard isn't offered" {
 test "a mutation knows which two throws it changes" {
   last = mutations(pattern_of("4444", keys: [4, 5, 6, 7], highest: 5))[3]
   expect [0, 1, 2, 3].filter(slot => last.changes(slot)) == [0, 3]
+}
+
+// Tries every new height for every pair of throws, and keeps the patterns in which they've traded
+// landings.
+fn all_trades(pattern: Pattern) -> List<Text> {
+  (heights, length) = (pattern.throws.map(throw => Int(throw.beats)), pattern.length())
+  var found = List<Text>()
+  for a in 0..length {
+    for b in 0..a {
+      if pattern.throws[a].is_locked or pattern.throws[b].is_locked { continue }
+      for height in 0..=pattern.highest {
+        var traded = copy heights
+        (traded[a], traded[b]) = (height, heights[a] + heights[b] - height)
+        if 0 <= traded[b] <= pattern.highest
+            and (a + height) % length == (b + heights[b]) % length {
+          found.push(traded.map(beats => "{beats}").join(""))
+        }
+      }
+    }
+  }
+
+  found.sorted()
+}
+
+test "every trade of landings is allowed, unless it's too high or touches a lock" (
+  recipe: Recipe,
+  seed: u8,
+  locks: (u8?, u8?),
+) {
+  var rng = random.new(seed)
+  var pattern = regrow(pattern_of("3333"), recipe, edit rng) else return
+  for lock in [locks.0, locks.1] {
+    if lock is some(place) { pattern.toggle_lock(Int(place) % pattern.length()) }
+  }
+
+  expect pattern.swaps().map(swap => pattern.swapped(swap).numbers()).sorted()
+    == all_trades(pattern)
 }

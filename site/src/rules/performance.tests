@@ -75,3 +75,14 @@ test "when the highest throw is lowered, she's under it from her very next throw
 
   expect show.follows(show.pattern)
 }
+
+test "a ball that stands in for one of the pattern's plays that one's note, or the nearest it can" {
+  (wanted, played) = each((5, 5), (2, 3))
+  var show = Performance(pattern_of("3333"), 2)
+
+  // The balls land on beats 2, 3 and 4. The 1 on beat 2 would land with the second of those, and
+  // the pattern's 5 from beat 0 is missing.
+  show.work_into(pattern_of("5313", keys: [wanted, 8, 7, 8]))
+  for _ in 0..ticks_per_beat { _ = show.step() }
+  expect show.flights.has(Flight { thrown: 2, beats: 3, key: played })
+}

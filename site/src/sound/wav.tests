@@ -50,3 +50,25 @@ test "the highest throws at the fastest tempo don't clip, even all on one key" {
   keys = each("hhhh", "dddd", "llll")
   expect mix_down(piece_of("{mood}.wild.9.7777.{keys}")).all(sample => sample.abs() < 1.0)
 }
+
+// How strongly a frequency is present in the left channel, for a twentieth of a second.
+fn strength(samples: [F64], hertz: F64, from: F64) -> F64 {
+  first = (from * 44100.0).to_int_clamped()
+  var sine = 0.0, cosine = 0.0
+  for frame in first..first + 2205 {
+    angle = 2.0 * pi * hertz * F64(frame) / 44100.0
+    sine += samples[2 * frame] * angle.sin()
+    cosine += samples[2 * frame] * angle.cos()
+  }
+
+  sine.hypot(cosine)
+}
+
+test "each note of a tune begins when its ball strikes, on the beat or off it" {
+  samples = mix_down(piece_of("smoky.study.7.7531.aejh"))
+
+  // A loop takes three seconds, and a tick 0.375. These are the second loop's G4, C4 and E♭5.
+  for (strike, hertz) in [(3.0, 392.0), (3.375, 261.63), (5.25, 622.25)] {
+    expect strength(samples, hertz, strike) > 10.0 * strength(samples, hertz, strike - 0.05)
+  }
+}
