@@ -41,9 +41,11 @@ pub proof fn never_more_balls(pattern: Pattern, from: Int, beat: Int) {
   claim landing_after(pattern, from, beat + 1, beat) <= pattern.balls
 
   if from < beat - max_beats {
+    // A throw this early has come down.
     forgets(pattern, from, beat + 1, beat)
     never_more_balls(pattern, from + 1, beat)
   } else if from > beat - max_beats {
+    // Counting one more throw can't give fewer balls.
     starts_earlier(pattern, from, beat + 1, beat)
     never_more_balls(pattern, from - 1, beat)
   } else {
@@ -75,10 +77,7 @@ proof fn repeats(pattern: Pattern, from: Int, to: Int, beat: Int) {
   claim time_left(pattern, from + length, to + length, beat + length)
     == time_left(pattern, from, to, beat)
 
-  if from < to {
-    repeats(pattern, from, to - 1, beat)
-    prove landing_of(pattern, to - 1 + length) == landing_of(pattern, to - 1) + length
-  }
+  if from < to { repeats(pattern, from, to - 1, beat) }
 }
 
 // A throw that has come down counts for nothing.
@@ -123,6 +122,8 @@ proof fn count_never_falls(pattern: Pattern, earlier: Int, later: Int) {
   if earlier < later {
     count_never_falls(pattern, earlier, later - 1)
     one_beat_on(pattern, later - 1 - max_beats, later + 1, later - 1)
+
+    // The throw that drops out of the count had come down.
     forgets(pattern, later - 1 - max_beats, later + 1, later)
   }
 }
@@ -144,6 +145,8 @@ proof fn count_is_steady(pattern: Pattern, beat: Int) {
     count_stays(pattern, beat - 1)
   } else if beat < 0 {
     count_is_steady(pattern, beat + 1)
+
+    // The same holds before the show began.
     count_stays(pattern, beat)
   }
 }
@@ -162,6 +165,5 @@ proof fn time_left_after(pattern: Pattern, beats: Int) {
     count_is_steady(pattern, beat)
     one_beat_on(pattern, beat - max_beats, beat + 1, beat)
     forgets(pattern, beat - max_beats, beat + 1, beat + 1)
-    prove landing_of(pattern, beats - 1) == beats - 1 + pattern.throws[beats - 1].beats
   }
 }

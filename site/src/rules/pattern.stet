@@ -163,6 +163,10 @@ pub fn Pattern.swapped(self, swap: Swap) -> Pattern {
   var throws = copy @throws
   throws[early] = rethrown(@throws[early], early, @throws[late].beats + swap.gap)
   throws[late] = rethrown(@throws[late], late, @throws[early].beats - swap.gap)
+
+  // Each now comes down where the other did.
+  prove landing_slot(throws, early) == landing_slot(@throws, late)
+    and landing_slot(throws, late) == landing_slot(@throws, early)
   Pattern { balls: @balls, highest: @highest, throws }
 }
 

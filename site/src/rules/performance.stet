@@ -128,8 +128,6 @@ fn can_make_locks(flights: [Flight], pattern: Pattern, now: Int) -> Bool {
   claim result == allows_locks(flights, pattern, now)
 
   for beat in (now + 1)..=(now + max_beats) {
-    invariant every earlier in (now + 1)..beat { leaves_room(flights, pattern, now, earlier) }
-
     if not has_room(flights, pattern, now, beat) { return false }
   }
 

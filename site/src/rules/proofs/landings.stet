@@ -47,7 +47,11 @@ proof fn fills(flights: [Flight], wanted: [Flight], beat: Int, last: Int) {
 
   if beat < last {
     fills(flights, wanted, beat, last - 1)
+
+    // The last beat adds one ball to the first count if it's filled,
     one_to_a_beat(flights, beat, last)
+
+    // and at most one to the second.
     one_to_a_beat(wanted, beat, last)
   }
 }

@@ -94,7 +94,6 @@ proof fn following_allows_locks(flights: [Flight], pattern: Pattern, now: Int) {
       lands_apart(pattern, it.thrown, beat)
     }
 
-    prove flying_after(flights, beat) == thrown_before(flights, now + 1, beat)
     own_balls_are_throws(flights, pattern, now - max_beats, now + 1, beat)
     locks_are_throws(pattern, now - max_beats, now + 1, beat + 1, beat)
     never_more_balls(pattern, now - max_beats, beat)
@@ -121,7 +120,6 @@ proof fn fewer_locks_allowed(flights: [Flight], before: Pattern, after: Pattern,
   claim allows_locks(flights, after, now)
 
   prove every beat in (now + 1)..=(now + max_beats) { leaves_room(flights, after, now, beat) } by {
-    prove leaves_room(flights, before, now, beat)
     fewer_locks(before, after, now + 1, beat + 1, beat)
   }
 }
@@ -134,7 +132,6 @@ proof fn leaves_room_for_good(flights: [Flight], pattern: Pattern, now: Int, bea
 
   if beat > now + max_beats {
     prove flying_after(flights, beat) == 0
-    locks_are_throws(pattern, now + 1, now + 1, beat + 1, beat)
     never_more_balls(pattern, now + 1, beat)
   }
 }
@@ -146,8 +143,6 @@ proof fn empty_hand_allows_locks(flights: [Flight], pattern: Pattern, now: Int) 
   claim if is_locked_on(pattern, now) { landing_of(pattern, now) == now }
   claim allows_locks(flights, pattern, now)
 
-  prove leaves_room(flights, pattern, now - 1, now)
-  prove flying_after(flights, now) == flights.size
   prove every beat in (now + 1)..=(now + max_beats) {
     leaves_room(flights, pattern, now, beat)
   } by {
@@ -168,12 +163,10 @@ proof fn lock_allows_locks(flights: [Flight], ball: Int, own: Flight, pattern: P
   claim allows_locks(flights.with_item_at(ball, own), pattern, now)
 
   after = flights.with_item_at(ball, own)
-  prove leaves_room(flights, pattern, now - 1, now)
   prove every beat in (now + 1)..=(now + max_beats) { leaves_room(after, pattern, now, beat) } by {
     leaves_room_for_good(flights, pattern, now - 1, beat)
     first_lock_apart(pattern, now, beat + 1, beat)
     lands_apart(pattern, now, beat)
-    prove flying_after(after, beat) == flying_after(flights, beat) + Int(now + own.beats > beat)
   }
 }
 
@@ -212,10 +205,7 @@ proof fn stand_in_allows_locks(
   after = flights.with_item_at(ball, stand_in)
   prove flying_after(flights, now) < flights.size and flying_after(wanted, now) == wanted.size
   prove every beat in (now + 1)..=(now + max_beats) { leaves_room(after, pattern, now, beat) } by {
-    leaves_room_for_good(flights, pattern, now - 1, beat)
     first_lock_apart(pattern, now, beat + 1, beat)
-    prove leaves_room(wanted, pattern, now, beat)
-    prove flying_after(after, beat) == flying_after(flights, beat) + Int(landing > beat)
     if beat < landing {
       fills(flights, wanted, now, beat)
       landed_or_flying(flights, now, beat)
