@@ -16,7 +16,7 @@ It’s written in Stet, whose pages are experimental, and has been tried only in
 
     stet run --watch    # serves it at http://127.0.0.1:8080
     stet prove          # proves the claims
-    stet test --scripts # runs the tests, some of them in Chromium, and one by Python
+    stet test --scripts # runs the tests, some of them in Chromium
     stet release        # writes site/dist, to be served at the top of a site
 
 ## The rules, and how they’re checked
@@ -24,17 +24,34 @@ It’s written in Stet, whose pages are experimental, and has been tried only in
 | Rule | Proved | Only tested |
 |-|-|-|
 | No two balls reach a hand on the same beat. | Of every pattern, however it was made and over any number of loops. Also of the balls in play, even while the pattern changes under them. | That they’re drawn where the rules put them. |
-| The throws average exactly to the ball count, and none is above the highest throw. | Of every pattern, and that a performance of it has exactly that many balls in play. No throw that she makes on the way into a pattern is above its highest. | That they’re all drawn. |
+| The throws average exactly to the ball count. | Of every pattern. A performance always has exactly that many balls in play, and drops none. | That they’re all drawn. |
+| No throw is above the highest throw. | Of every pattern, and of each throw that she makes on the way into one. A ball that’s already in the air finishes its flight. | |
 | A bounce is aimed at a key within reach. | Of every pattern, and of every ball in play. | That a 5 reaches five keys either side of its hand, and so on. |
-| A note sounds only when a ball hits its key. | The page asks for a note only when a step of the performance has reported a strike, and asks for that key in the piece’s mood. Each strike sounds exactly once, unless the page is muted. A step reports a ball exactly when it’s due on its key. The notes that the score and the WAV file are written from are just the pattern’s strikes. | That the ball is drawn on the key at that moment, that the note is in tune and in time, and that the score and the WAV file show and play those notes. |
-| A mutation swaps two landing times, and changes the tune. | It changes just those two throws, each one that’s offered has different notes or timing, and every such mutation is offered. | Which trades are allowed at all. |
-| No mutation that’s offered disturbs a locked throw. | Of every offer. Regrowing, aiming, typing a pattern and a new mood or tempo keep the locks too, whichever button or key asks for them. | That a choice is dimmed only if no pattern could fit around the locks. |
-| A locked throw is really made. | On its beat, at its height and its key, even while she works her way into a changed pattern. | That she gives up and cuts to the pattern only if there’s no way to make it. |
+| A note sounds only when a ball hits its key. | A step of the performance reports a ball exactly when it’s due on its key. The page asks the speaker for one note for each such strike, of that key and in the piece’s mood, and for none while it’s muted. Nothing else asks for a note. | That the ball is drawn on the key at that moment. That the speaker starts the sound that it’s asked for, in tune and in time. |
+| The score and the WAV file have the tune that she plays. | Both are written from a list that has one note for each bounce, on the tick and the key that the throw strikes. | That they show and play that list. |
+| A mutation swaps two landing times, and changes the tune. | It changes just those two throws. The offers are all the allowed swaps that give different notes or timing, and no others. | That every swap is allowed unless it’s too high or touches a lock, and that the page lists the offers. |
+| No mutation that’s offered disturbs a locked throw. | Of every offer. The page’s functions that mutate, regrow, aim, take a typed pattern and set the mood or the tempo all keep the locked throws. | That each button calls the right one, and that a choice is dimmed only if no pattern could fit around the locks. |
+| A locked throw is really made. | On its beat, at its height and its key, even while she works her way into a changed pattern. | |
+| She works her way into a change, with the balls in the air. | She always can, if the balls and the length are the same and no lock is added. Mutating, regrowing and aiming add none. No ball is moved as she does. | That she’s in the new pattern within 18 beats, and that a new length or lock makes her cut only if there’s no way to make the locked throws. |
 
-The proof about notes relies on Stet’s experimental model of a page. A grown or a mutated pattern is
-proved valid from the one that it was swapped from. The plain pattern that growing starts with, and
-one that’s typed, saved or linked, goes through a check that’s proved to let every good pattern in, and
-no bad one.
+The proofs stop at these places:
+
+- Those about the speaker and the page’s functions rely on Stet’s experimental model of a page.
+- Those about a performance are about the pattern that it was last given. That the page gives it the
+  one in the score is checked after each event in every page test, but isn’t proved.
+- Locking, unlocking, Undo, Redo and opening another piece may change the locks. So could new code
+  in state/studio.stet that set the piece without calling `revise`.
+- A claim says nothing about a call that panics.
+
+Some rules hold because they’re checked on every call. The plain pattern that growing starts with,
+and one that’s typed, saved or linked, goes through a check that’s proved to let every good pattern
+in, and no bad one. The first two are also checked against the locks, and refused if they disturb
+one. A grown or a mutated pattern needs no check, since it’s proved valid from the one that it was
+swapped from.
+
+Random sessions of clicks test that the locks hold, and that the stage, the score and the sound
+agree from frame to frame. test/speaker.py listens to the built page in Chromium, for each sound’s
+pitch, voice, loudness, side and time as the mood changes. It needs Python.
 
 Saving, links, Undo and the layout are tested. Filming is tested with a stand-in for the browser’s
 recorder. One real video was checked by hand, for its rhythm and for sound that matches the picture.
@@ -52,17 +69,18 @@ The tunes have been measured, but nobody has listened to them yet.
 - For a few beats after a change, she may make throws that are in neither pattern, and their bounces
   sound too. She never gives up a locked throw for one of those.
 - A new number of balls, or a change while paused, cuts straight to the new pattern. So does a new
-  length or a new lock, if the balls in the air leave no way to make a locked throw.
+  length or a new lock, if the balls in the air leave no way to make a locked throw. That includes
+  one that comes with Undo, Redo or another piece.
 - A video is filmed as the piece plays, for at least eight seconds of whole loops. Changing the piece,
   pausing, muting or leaving the tab cancels it. It’s an MP4 or a WebM, as the browser allows.
 
 ## The code
 
-It’s all in site/src.
+It’s all in site/src, apart from the script in test/.
 
 | Folder | What’s there |
 |-|-|
-| rules/ | Patterns, growing, mutations, tunes and the performance, with their claims. Start at pattern.stet. |
+| rules/ | Patterns, growing, mutations, tunes and the performance, with their claims. Start at pattern.stet. The longer proofs are in average.stet and proofs/. |
 | stage/ | Where things are at any moment, and painting and filming them. |
 | sound/ | The synthesizer, the speaker and the WAV file. |
 | state/ | The vars, and each thing that can be done to them. |
