@@ -52,6 +52,26 @@ test "opening a link doesn't lose the piece that was on the stage" {
   expect numbers(tab) == own
 }
 
+test "Undo still brings back her own piece after a link's page is reloaded" {
+  tab = open_tab("/")
+  tab.click("Regrow")
+  own = numbers(tab)
+  tab.visit("/?piece=sunny.easy.5.5313.hhhh")
+  tab.reload()
+  expect numbers(tab) == "5313" and tab.is_enabled("Undo")
+  tab.click("Undo")
+  expect numbers(tab) == own
+}
+
+test "a link that opens in another tab doesn't take the place of her own piece" {
+  tab = open_tab("/")
+  tab.click("Regrow")
+  own = numbers(tab)
+  open_tab("/?piece=sunny.easy.5.5313.hhhh").close()
+  tab.reload()
+  expect numbers(tab) == own and numbers(open_tab("/")) == own
+}
+
 test "a link to a pattern that can't be juggled is refused" {
   tab = open_tab("/?piece=sunny.easy.5.5331.hhhh")
   expect tab.is_visible("That link is damaged, so its piece couldn’t be opened.")
