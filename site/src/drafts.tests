@@ -1,0 +1,73 @@
+// The piece that she's working on outlasts reloads, links and whatever happens in another tab.
+import test_tabs { BrowserTab, css, open_tab }
+import ./helpers { DarkProjector, numbers }
+import ./stage/projector { Projector }
+
+with test_tabs, Projector = DarkProjector {}
+
+type Link = tower | fountain | damaged
+
+table address(link: Link) -> Str {
+  :tower    => "/?piece=sunny.easy.5.5313.hhhh"
+  :fountain => "/?piece=smoky.easy.5.4444.efgh"
+  :damaged  => "/?piece=sunny.easy.5.5331.hhhh"
+}
+
+type Step = regrow | undo | reload | follow(Link) | go_home | close_and_reopen
+type Session = List<(Bool, Step)> where it.size <= 8
+
+// `own` is the piece that she last made in this tab, or else the one that it opened on.
+data Desk { tab: BrowserTab, own: Text }
+
+fn shown(tab: BrowserTab) -> Text { "{numbers(tab)}. {tab.name_of(css(".roll"))}" }
+
+fn open_desk() -> Desk {
+  tab = open_tab("/")
+  Desk { tab, own: shown(tab) }
+}
+
+fn expect_nothing_lost(session: [(Bool, Step)]) {
+  var desks = [open_desk(), open_desk()]
+  var latest = desks[0].own
+  for (is_second, step) in session {
+    edit desk = desks[Int(is_second)]
+    before = shown(desk.tab)
+    match step {
+      :regrow | :undo => {
+        if step == :undo and before == desk.own and desk.tab.is_disabled("Undo") { continue }
+        desk.tab.click(if step == :undo { "Undo" } else { "Regrow" })
+        if step == :undo and before != desk.own { expect shown(desk.tab) == desk.own }
+        desk.own = shown(desk.tab)
+        latest = desk.own
+      }
+      :reload => {
+        desk.tab.reload()
+        expect shown(desk.tab) == before
+      }
+      :follow(link) => desk.tab.visit(address(link))
+      :go_home => {
+        desk.tab.visit("/")
+        expect shown(desk.tab) == desk.own
+      }
+      :close_and_reopen => {
+        desk.tab.close()
+        desk = open_desk()
+        expect desk.own == latest
+      }
+    }
+  }
+
+  for desk in desks {
+    desk.tab.visit("/")
+    expect shown(desk.tab) == desk.own
+  }
+
+  expect open_desk().own == latest
+}
+
+test "each tab keeps its own piece, and a new tab has the last one that she changed" (
+  session: Session,
+) {
+  set_time_limit(120s)
+  expect_nothing_lost(session)
+}
