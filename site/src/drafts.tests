@@ -1,4 +1,5 @@
 // The piece that she's working on outlasts reloads, links and whatever happens in another tab.
+import random
 import test_tabs { BrowserTab, css, open_tab }
 import ./helpers { DarkProjector, numbers }
 import ./stage/projector { Projector }
@@ -14,7 +15,11 @@ table address(link: Link) -> Str {
 }
 
 type Step = regrow | undo | reload | follow(Link) | go_home | close_and_reopen
-type Session = List<(Bool, Step)> where it.size <= 8
+
+const steps: List<Step> = [
+  :regrow, :undo, :reload, :follow(:tower), :follow(:fountain), :follow(:damaged), :go_home,
+  :close_and_reopen,
+]
 
 // `own` is the piece that she last made in this tab, or else the one that it opened on.
 data Desk { tab: BrowserTab, own: Text }
@@ -65,9 +70,13 @@ fn expect_nothing_lost(session: [(Bool, Step)]) {
   expect open_desk().own == latest
 }
 
-test "each tab keeps its own piece, and a new tab has the last one that she changed" (
-  session: Session,
-) {
+// Loading a page is slow, so there are a few long sessions in place of many generated ones.
+test "each tab keeps its own piece, and a new tab has the last one that she changed" {
   set_time_limit(120s)
-  expect_nothing_lost(session)
+  var rng = random.new(each(0..5))
+  expect_nothing_lost(List.filled_by(30, _ => (rng.below(2) == 1, steps[rng.below(steps.size)])))
+}
+
+test "a change in one tab leaves the other's piece alone" {
+  expect_nothing_lost([(false, :regrow)])
 }

@@ -36,9 +36,12 @@ pub fn heard() -> List<Text> {
   Speaker.play.calls.map(call => call.args.mood.note_name(call.args.key))
 }
 
-// The page saves its piece at every change.
+// The piece that a reload would show. It's in the address until it's changed, and then in the
+// draft.
 pub fn piece_in(tab: BrowserTab) -> Piece {
-  Piece.from_code(tab.stored(:local, "draft") else "") else panic("the draft isn't a piece")
+  (address, draft) = (tab.address(), tab.stored(:session, "draft") else "")
+  code = address.strip_prefix("/?piece=") else draft
+  Piece.from_code(code) else panic("{code} isn't a piece")
 }
 
 // The score, the stage and what's saved are all of the same piece.

@@ -1,4 +1,5 @@
 // The piece that's being worked on, and each way to change it.
+import page { StorageArea }
 import random
 import router
 import extra/undo
@@ -27,28 +28,27 @@ pub live can_redo = @history.can_redo()
 
 fn linked_piece() -> Piece? { Piece.from_code(try router.query("piece")) }
 
-// What was on the stage when the page was last open.
-fn draft() -> Piece? { Piece.from_code(try Storage.get(:local, "draft")) }
+// Her own piece: this tab's, or in a new tab, the last one that she changed.
+fn draft() -> Piece? { draft_in(:session) else draft_in(:local) }
 
-task keep_draft {
-  restart on @piece
+fn draft_in(area: StorageArea) -> Piece? { Piece.from_code(try Storage.get(area, "draft")) }
 
-  if router.query("piece") is not none { settle_link() }
+// It's the shelf that promises to keep a piece, so a failure isn't worth a notice at every change.
+fn save_draft(area: StorageArea) { _ = Storage.set(area, "draft", @piece.code()) }
 
-  // The draft is only a convenience, so a failure isn't worth a notice at every change.
-  _ = Storage.set(:local, "draft", @piece.code())
-}
-
-// A link is taken out of the address once it's been opened, or a reload would undo later changes.
-fn settle_link() {
+// A linked piece stays in the address, and out of the drafts, until she changes it.
+task arrive {
   if linked_piece() is none {
-    toasts.show("That link is damaged, so its piece couldn’t be opened.", kind: :error)
-  } else if draft() is some(earlier) and earlier != @piece {
-    @history.record(earlier)
+    if router.query("piece") is not none {
+      toasts.show("That link is damaged, so its piece couldn’t be opened.", kind: :error)
+      router.replace("/")
+    }
+
+    save_draft(:session)
+  } else if draft() is some(own) and own != @piece {
+    @history.record(own)
     toasts.show("Opened a shared piece. Undo brings back your own.")
   }
-
-  router.replace("/")
 }
 
 // Puts another piece on the stage, with its own locks in place of this one's.
@@ -62,22 +62,26 @@ fn revise(take next: Piece) {
 }
 
 fn change_to(take next: Piece) {
-  if next != @piece { @history.record(replace(edit @piece, next)) }
-  drop_lost_selection()
+  if next == @piece { return }
+  @history.record(replace(edit @piece, next))
+  settle_change()
 }
 
 pub fn step_back() {
-  @history.undo(edit @piece)
-  drop_lost_selection()
+  if @history.undo(edit @piece) { settle_change() }
 }
 
 pub fn step_forward() {
-  @history.redo(edit @piece)
-  drop_lost_selection()
+  if @history.redo(edit @piece) { settle_change() }
 }
 
-fn drop_lost_selection() {
+fn settle_change() {
   if @selected is some(slot) and slot >= @pattern.length() { @selected = none }
+  save_draft(:session)
+  save_draft(:local)
+
+  // With the link still in the address, a reload would undo the change.
+  if router.query("piece") is not none { router.replace("/") }
 }
 
 pub fn toggle_selected(slot: Int) {
