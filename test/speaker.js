@@ -58,19 +58,6 @@ AudioBufferSourceNode.prototype.start = function (when, ...rest) {
   return start.call(this, when, ...rest);
 };
 
-const settle = () => new Promise((resolve) => setTimeout(resolve));
-
-async function until(find) {
-  while (!find()) await settle();
-  return find();
-}
-
-async function click(label) {
-  const buttons = () => [...document.querySelectorAll("button")];
-  (await until(() => buttons().find((button) => button.textContent === label))).click();
-  await settle();
-}
-
 // Gives the sounds that are started in that time.
 let playedToMs = nowMs;
 async function play(ms) {
@@ -100,8 +87,3 @@ async function listen() {
   await click("Mute");
   return { loops, suspended, muted: await play(1000) };
 }
-
-// The page's content policy forbids a fetch, but lets it ask for a picture.
-listen()
-  .catch((error) => ({ error: String(error) }))
-  .then((report) => (new Image().src = `/report?${encodeURIComponent(JSON.stringify(report))}`));
