@@ -1,5 +1,5 @@
-// Runs in the page before its own code, for video.py. It records a video in real time, and listens
-// to the file that the page hands over.
+// Runs in the page before its own code, for video.py, which gives it `isAfterPause`. It records a
+// video in real time, and listens to the file that the page hands over.
 
 // Each of these times is on the audio's clock.
 let context;
@@ -35,12 +35,23 @@ function onsetsIn(sound) {
   return [...peaks.keys()].filter((at) => isRising(at) && !isRising(at - 1)).map((at) => at / 100);
 }
 
+// Plays a note, and waits for it to die away.
+async function playAndPause() {
+  await click("Hear the tune");
+  await until(() => noteStarts.length > 0);
+  await click("Pause");
+  await until(() => context.currentTime > noteStarts.at(-1) + 2.5);
+}
+
 async function listen() {
+  if (isAfterPause) await playAndPause();
   await click("Video");
   const bytes = await (await until(() => film)).arrayBuffer();
   const sound = await new OfflineAudioContext(1, 1, 44100).decodeAudioData(bytes);
   return {
     played: noteStarts.filter((at) => filmStart <= at && at < filmStop).map((at) => at - filmStart),
     heard: onsetsIn(sound),
+    filmedSeconds: filmStop - filmStart,
+    soundSeconds: sound.duration,
   };
 }

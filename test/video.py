@@ -12,15 +12,19 @@ from built_page import expect, listen
 LEEWAY_SECONDS = 0.3
 
 
-def check(code, notes):
-    report = listen("video.js", f"/?piece={code}")
+def check(code, notes, is_after_pause=False):
+    """The video has all the sound that the page made while it was filmed, the silences included."""
+    report = listen("video.js", f"/?piece={code}", isAfterPause=is_after_pause)
     played, heard = report["played"], report["heard"]
-    expect(f"{code}: the number of notes played, and heard", (len(played), len(heard)), (notes, notes))
+    expect(f"{code}: the notes played, and heard", (len(played), len(heard)), (notes, notes))
+    pairs = [*zip(played, heard), (report["filmedSeconds"], report["soundSeconds"])]
     expect(
-        f"{code}: notes that aren't heard when they were played",
-        [times for times in zip(played, heard) if abs(times[0] - times[1]) > LEEWAY_SECONDS],
+        f"{code}: notes, or the end, at one time on the stage and another in the video",
+        [(live, filmed) for live, filmed in pairs if abs(live - filmed) > LEEWAY_SECONDS],
         [],
     )
 
 
+# A silence can come between the notes, or before the first and after the last.
 check("smoky.study.7.500007000000.dhhhhhhhhhhh", notes=2)
+check("smoky.study.5.111500001111.hhhdhhhhhhhh", notes=1, is_after_pause=True)
