@@ -27,6 +27,12 @@ fn open_output() {
   tap = context.create_media_stream_destination()
   mixer.connect(context.destination)
   mixer.connect(tap)
+
+  // Chromium stops feeding the tap when its last source ends, which would cut the rests out of a
+  // video's sound. This source is silent, and never ends.
+  silence = ConstantSourceNode(context, offset: 0)
+  silence.connect(tap)
+  silence.start()
   @output = Output { context, mixer, tap }
 }
 
