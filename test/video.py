@@ -28,3 +28,6 @@ def check(code, notes, is_after_pause=False):
 # A silence can come between the notes, or before the first and after the last.
 check("smoky.study.7.500007000000.dhhhhhhhhhhh", notes=2)
 check("smoky.study.5.111500001111.hhhdhhhhhhhh", notes=1, is_after_pause=True)
+
+# The second note is on the very last tick of the one loop that's filmed.
+check("smoky.study.7.005000070000.hhdhhhhohhhh", notes=2)
