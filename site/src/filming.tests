@@ -1,5 +1,7 @@
 import test_tabs { BrowserTab, css, open_tab, wait }
-import ./helpers { DarkProjector, QuietSpeaker, heard }
+import ./helpers { DarkProjector, QuietSpeaker, heard, piece_in }
+import ./rules/piece { Tempo }
+import ./rules/tune { notes }
 import ./sound/speaker { Speaker }
 import ./stage/camera { Camera }
 import ./stage/projector { Projector }
@@ -34,6 +36,28 @@ test "a video has whole loops from the top, with sound, even if the show was pau
   wait(5500ms)
   expect saved_names() == ["jugglers-piano-753163353453-sunny"] and not tab.is_visible("Recording")
   expect heard()[..33].join(" ") + " " == "C5 E5 G4 A5 F5 C5 A4 D4 G4 B4 D5 ".repeat(3)
+}
+
+// Between them, these have a note on every tick of a loop.
+const turned_patterns = ["7531.efgh", "1753.hefg", "3175.ghef", "5317.fghe"]
+
+test "every note of every loop has time to be heard before the filming stops" {
+  set_time_limit(120s)
+  (pattern, tempo) = (each(turned_patterns), each(Tempo.all))
+  tab = open_tab("/?piece=sunny.{tempo.name}.7.{pattern}")
+  tab.set_frame_rate(10)
+  tab.click("Record a video")
+
+  // A note that's asked for in the last frame starts too late to be recorded.
+  var recorded = List<Text>()
+  while saved_names().is_empty() {
+    recorded = heard()
+    wait(100ms)
+  }
+
+  piece = piece_in(tab)
+  tune = notes(piece.pattern).map(note => piece.mood.note_name(note.key))
+  expect recorded == List.filled(piece.loops_in_recording(), tune).flat_map(it => it)
 }
 
 test "asking twice makes one video" {
