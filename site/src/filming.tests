@@ -30,9 +30,9 @@ test "a video has whole loops from the top, with sound, even if the show was pau
   tab.click("Pause")
   tab.click("Record a video")
 
-  // Three loops take 10.8 seconds.
+  // A tick and three loops take 10.95 seconds, and this is 36 ticks of those 73.
   wait(5500ms)
-  expect tab.attribute(css("progress"), "value") == "50" and saved_names().is_empty()
+  expect tab.attribute(css("progress"), "value") == "49" and saved_names().is_empty()
   wait(5500ms)
   expect saved_names() == ["jugglers-piano-753163353453-sunny"] and not tab.is_visible("Recording")
   expect heard()[..33].join(" ") + " " == "C5 E5 G4 A5 F5 C5 A4 D4 G4 B4 D5 ".repeat(3)

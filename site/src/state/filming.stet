@@ -32,8 +32,9 @@ pub action film() {
     return
   }
 
+  // The show was rewound to a tick before its first loop, and the last loop is filmed to its end.
   piece = studio.piece
-  ticks = piece.loops_in_recording() * ticks_in_loop(piece.pattern)
+  ticks = 1 + piece.loops_in_recording() * ticks_in_loop(piece.pattern)
   @shot = Shot { piece, first_tick: player.tick, last_tick: player.tick + ticks }
   await until @is_over or @is_spoiled
   if @is_spoiled { return interrupt() }
