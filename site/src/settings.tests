@@ -1,5 +1,6 @@
 import test_tabs { BrowserTab, css, open_tab, wait }
 import ./helpers { DarkProjector, QuietSpeaker, heard, last_scene, shown_numbers }
+import ./rules/performance { Flight }
 import ./sound/speaker { Speaker }
 import ./stage/projector { Projector }
 
@@ -49,6 +50,16 @@ test "regrowing in mid-show leaves every ball where it is" {
   before = last_scene()
   tab.click("Regrow")
   expect (last_scene().flights, last_scene().time) == (before.flights, before.time)
+}
+
+test "a high ball stays in sight when the highest throw is lowered under it" {
+  tab = open_tab("/?piece=sunny.study.9.9111.hhhh")
+  tab.set_frame_rate(10)
+  tab.click("Throws up to 4")
+  wait(2s)
+  scene = last_scene()
+  expect scene.flights.has(Flight { thrown: 0, beats: 9, key: 7 })
+  for flight in scene.flights { expect scene.ball(flight).y > 0.0 }
 }
 
 test "regrowing while paused shows the new pattern's throws at once" {
