@@ -23,17 +23,19 @@ test "a ball touches its key on the tick that it strikes, and at no other time" 
   }
 }
 
+// A ball finishes its flight when the pattern changes, so it may be above the highest throw.
 test "a ball goes from hand to hand without a jump, and stays on the stage" (
   thrown: u8,
   beats: Beats,
   key: Key,
   mood: Mood,
+  highest: Highest,
 ) {
   if beats == 0 { return }
   flight = Flight { thrown, beats, key }
   var last = hand_at(hand_on(thrown), F64(thrown))
   for step in 0..=beats * 100 {
-    ball = ball_at(flight, F64(thrown) + F64(step) / 100.0, mood, gravity_for(max(beats, 3)))
+    ball = ball_at(flight, F64(thrown) + F64(step) / 100.0, mood, gravity_for(highest))
     expect distance(ball, last) < 8.0 and ball.y > ball_radius
     last = ball
   }
