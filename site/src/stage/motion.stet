@@ -45,12 +45,14 @@ pub fn hand_at(hand: Hand, time: F64) -> Point {
 }
 
 // The middle of a ball, at a time from its throw to its next one.
-pub fn ball_at(flight: Flight, time: F64, mood: Mood, gravity: F64) -> Point {
+pub fn ball_at(flight: Flight, time: F64, mood: Mood, stage_gravity: F64) -> Point {
   (thrown, caught) = (F64(flight.thrown), F64(flight.landing()) - dwell)
   catcher = hand_on(flight.landing())
   is_held = flight.beats == lowest_bounce - 1
   if is_held or time >= caught { return hand_at(catcher, time) }
 
+  // A throw that's left over from a higher pattern would soar out of sight in this one's gravity.
+  gravity = min(stage_gravity, gravity_for(max(flight.beats, lowest_bounce)))
   (start, end) = (hand_at(hand_on(flight.thrown), thrown), hand_at(catcher, caught))
   tick = flight.strike_tick() else return arc(start, end, time - thrown, caught - thrown, gravity)
   struck = in_beats(tick)
