@@ -89,3 +89,9 @@ test "a low pattern isn't mostly one throw over and over" {
     expect not pattern.numbers().contains("33333")
   }
 }
+
+test "one ball doesn't regrow into a pattern that never bounces" {
+  recipe = Recipe { balls: 1, highest: 7, length: 12 }
+  pattern = grown(pattern_of("3333"), recipe, seed: each(36, 195)) else panic("it grows")
+  expect not notes(pattern).is_empty()
+}
