@@ -49,11 +49,12 @@ test "a lock can rule a recipe out" {
 }
 
 // Tries every way to fill in the rest, with no cleverness at all.
-fn can_finish(numbers: [Int], earlier: [Throw], recipe: Recipe) -> Bool {
+fn can_finish(numbers: [Int], earlier: [Throw], recipe: Recipe, needs_tune: Bool = false) -> Bool {
   slot = numbers.size
   if slot == recipe.length {
     return numbers.sum() == recipe.balls * recipe.length
       and not earlier[min(slot, earlier.size)..].any(throw => throw.is_locked)
+      and (not needs_tune or numbers.any(beats => beats >= 3))
   }
 
   for beats in 0..=recipe.highest {
@@ -63,7 +64,9 @@ fn can_finish(numbers: [Int], earlier: [Throw], recipe: Recipe) -> Bool {
       if (other + height) % recipe.length == (slot + beats) % recipe.length { collides = true }
     }
 
-    if not collides and can_finish(numbers + [beats], earlier, recipe) { return true }
+    if not collides and can_finish(numbers + [beats], earlier, recipe, needs_tune: needs_tune) {
+      return true
+    }
   }
 
   false
@@ -94,4 +97,19 @@ test "one ball doesn't regrow into a pattern that never bounces" {
   recipe = Recipe { balls: 1, highest: 7, length: 12 }
   pattern = grown(pattern_of("3333"), recipe, seed: each(36, 195)) else panic("it grows")
   expect not notes(pattern).is_empty()
+}
+
+// With three balls or more, some throw is sure to be high enough.
+test "a regrown pattern has a tune, unless none that fits the locks would" {
+  numbers = each("3001", "1201", "3122", "400011", "112011", "420222")
+  for mask in 0..(1 << numbers.size) {
+    current = locked(numbers, [0, 1, 2, 3, 4, 5].filter(slot => (mask >> slot) % 2 == 1))
+    for balls in 1..=2 {
+      for (highest, length) in [(3, 4), (9, 4), (3, 6), (5, 6)] {
+        recipe = Recipe { balls, highest, length }
+        pattern = grown(current, recipe, seed: mask) else continue
+        expect notes(pattern).is_empty() != can_finish([], current.throws, recipe, needs_tune: true)
+      }
+    }
+  }
 }
