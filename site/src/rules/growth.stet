@@ -26,7 +26,7 @@ pub fn regrow(current: Pattern, recipe: Recipe, edit rng: Rng) -> Pattern? {
   }
 
   var wanderer = try flattest(current.throws, recipe)
-  var best = wanderer, best_interest = Int.min_value()
+  var best = wanderer, best_rank = rank_of(wanderer, current, Int.min_value())
   for _ in 0..swaps_per_growth {
     invariant recipe_of(wanderer) == recipe and same_locks(current.throws, wanderer.throws)
     invariant recipe_of(best) == recipe and same_locks(current.throws, best.throws)
@@ -35,13 +35,16 @@ pub fn regrow(current: Pattern, recipe: Recipe, edit rng: Rng) -> Pattern? {
     wanderer = wanderer.swapped(swap)
 
     // The noise stops a short loop from always growing into the same few patterns.
-    interest = interest_of(wanderer) + rng.below(8)
-    if interest > best_interest and wanderer.numbers() != current.numbers() {
-      (best, best_interest) = (wanderer, interest)
-    }
+    rank = rank_of(wanderer, current, interest_of(wanderer) + rng.below(8))
+    if rank > best_rank { (best, best_rank) = (wanderer, rank) }
   }
 
   compose(best, edit rng)
+}
+
+// Having a tune at all matters most, and then being new.
+fn rank_of(pattern: Pattern, current: Pattern, interest: Int) -> (Bool, Bool, Int) {
+  (pattern.throws.any(throw => throw.bounces()), pattern.numbers() != current.numbers(), interest)
 }
 
 // A good pattern goes as high as it may, seldom makes one throw twice running, has many kinds of
