@@ -58,6 +58,14 @@ test "a piece that's kept again before it's put back is there just once" {
   expect cards(tab).size == 1
 }
 
+test "a piece that's kept again before it's put back gets its name back" {
+  tab = open_tab("/")
+  tab.click("Keep this piece")
+  tab.type("Name of 753163353453", "Sunday best")
+  for step in ["Remove Sunday best", "Keep this piece", "Put it back"] { tab.click(step) }
+  expect tab.value("Name of 753163353453") == "Sunday best"
+}
+
 test "two tabs share a shelf, and neither loses the other's piece" {
   (one, other) = (open_tab("/"), open_tab("/"))
   one.click("Smoky")
