@@ -66,6 +66,26 @@ test "a piece that's kept again before it's put back gets its name back" {
   expect tab.value("Name of 753163353453") == "Sunday best"
 }
 
+test "whatever either tab does meanwhile, a piece is put back once, under its own name" {
+  (one, other) = (open_tab("/"), open_tab("/"))
+  one.click("Keep this piece")
+  one.type("Name of 753163353453", "Sunday best")
+  one.click("Remove Sunday best")
+  meanwhile = [one, other][each(0, 1)]
+  steps = each<List<Text>>(
+    [],
+    ["Keep this piece"],
+    ["Fiery", "Keep this piece"],
+    ["Keep this piece", "Fiery", "Keep this piece"],
+  )
+  for step in steps { meanwhile.click(step) }
+  one.click("Put it back")
+  for tab in [one, other] {
+    expect tab.count("Perform Sunday best") == 1
+    expect cards(tab).size == 1 + Int(steps.has("Fiery"))
+  }
+}
+
 test "two tabs share a shelf, and neither loses the other's piece" {
   (one, other) = (open_tab("/"), open_tab("/"))
   one.click("Smoky")
