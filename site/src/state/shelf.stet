@@ -44,6 +44,8 @@ pub action remove(kept: Kept) {
   @saved.change(shelf => shelf.pieces.retain(other => other.code != kept.code))
   if not await toasts.show_with_button("Removed “{kept.name}”.", "Put it back") { return }
   @saved.change(shelf => {
-    if not shelf.has(kept.code) { shelf.pieces.insert(min(place, shelf.pieces.size), kept) }
+    // It may have been kept again meanwhile, under a name that she didn't choose.
+    shelf.pieces.retain(other => other.code != kept.code)
+    shelf.pieces.insert(min(place, shelf.pieces.size), kept)
   })
 }
