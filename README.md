@@ -19,6 +19,21 @@ It’s written in Stet, whose pages are experimental, and has been tried only in
     stet test --scripts # runs the tests, some of them in Chromium
     stet release        # writes site/dist, to be served at the top of a site
 
+## Questions for the owner
+
+- **Should work that isn’t on the shelf be safer?** Undo doesn’t outlast a reload, and only the last
+  piece that she changed outlasts its tab. So if she changes a friend’s piece and then reloads, her
+  own is gone unless she kept it. The page could shelve hers for her, or save Undo’s steps.
+- **Should removing a piece be final after ten seconds?** “Put it back” lasts that long, and Undo
+  doesn’t cover the shelf. The page could ask first, or keep a bin.
+- **Is a jump better than a missed lock?** With two locks, about one new length in eleven makes the
+  stage cut to the pattern. So does under one lock in a hundred that’s added just after a regrowing.
+  She could miss the locked throw once instead.
+- **Is a tune that only starts elsewhere a new tune?** About one mutation in a hundred gives the same
+  loop, shifted against the beats. Those are offered, and could be left out.
+- **Should “11 1” be refused?** Each digit is a throw, and spaces and commas are ignored. So that’s
+  juggled as 111, though a juggler may mean an 11 and a 1. Refusing it would refuse “531 531” too.
+
 ## The rules, and how they’re checked
 
 | Rule | Proved | Only tested |
@@ -32,13 +47,16 @@ It’s written in Stet, whose pages are experimental, and has been tried only in
 | A mutation swaps two landing times, and changes the tune. | It changes just those two throws. The offers are all the allowed swaps that give different notes or timing, and no others. | That every swap is allowed unless it’s too high or touches a lock, and that the page lists the offers. |
 | No mutation that’s offered disturbs a locked throw. | Of every offer. The page’s functions that mutate, regrow, aim, take a typed pattern and set the mood or the tempo all keep the locked throws. | That each button calls the right one, and that a choice is dimmed only if no pattern could fit around the locks. |
 | A locked throw is really made. | On its beat, at its height and its key, even while she works her way into a changed pattern. | |
-| She works her way into a change, with the balls in the air. | She always can, if the balls and the length are the same and no lock is added. Mutating, regrowing and aiming add none. No ball is moved as she does. | That she’s in the new pattern within 18 beats, and that a new length or lock makes her cut only if there’s no way to make the locked throws. |
+| She works her way into a change, with the balls in the air. | She always can, if the balls and the length are the same and no lock is added. Mutating, regrowing and aiming add none. Each ball keeps its landing and its key as she does. | That the balls are drawn on the stage throughout, that she’s in the new pattern within 18 beats, and that a new length or lock makes her cut only if there’s no way to make the locked throws. |
 
 The proofs stop at these places:
 
 - Those about the speaker and the page’s functions rely on Stet’s experimental model of a page.
 - Those about a performance are about the pattern that it was last given. That the page gives it the
   one in the score is checked after each event in every page test, but isn’t proved.
+- Those about regrowing, typing and the page’s functions say what’s kept, and would allow a change
+  that did nothing. That a regrown pattern is new and has a tune, and that a typed one is juggled as
+  it’s written, are only tested.
 - Locking, unlocking, Undo, Redo and opening another piece may change the locks. So could new code
   in state/studio.stet that set the piece without calling `revise`.
 - A claim says nothing about a call that panics.
@@ -53,15 +71,18 @@ Random sessions of clicks test that the locks hold, and that the stage, the scor
 agree from frame to frame. test/speaker.py listens to the built page in Chromium, for each sound’s
 pitch, voice, loudness, side and time as the mood changes. It needs Python.
 
-Saving, links, Undo and the layout are tested. Filming is tested with a stand-in for the browser’s
-recorder. One real video was checked by hand, for its rhythm and for sound that matches the picture.
-The tunes have been measured, but nobody has listened to them yet.
+Saving, links, two tabs at once, Undo and the layout are tested. Filming is tested with a stand-in
+for the browser’s recorder, and test/video.py records real videos and checks that each note is in
+them on time. Those are WebM, and no test makes an MP4 or looks at a video’s picture. The tunes have
+been measured, but nobody has listened to them yet.
 
 ## Choices that the brief left open
 
 - There are 1 to 7 balls, throws go up to 9, and a loop has an even number of beats from 4 to 16, so
   that a throw always comes from the same hand. A short or odd pattern that’s typed is repeated.
 - A 0, a 1 and a 2 don’t reach the floor, and are the tune’s rests.
+- Regrowing looks for a pattern that has a tune, and then for one that’s new. A typed or a mutated
+  pattern may have no tune.
 - A lock holds a throw’s beat, its height and its step in the scale. A new mood retunes the whole
   keyboard, so it may move a locked note by a semitone. Opening another piece replaces the
   locks along with everything else, and Undo brings them back.
@@ -71,12 +92,16 @@ The tunes have been measured, but nobody has listened to them yet.
 - A new number of balls, or a change while paused, cuts straight to the new pattern. So does a new
   length or a new lock, if the balls in the air leave no way to make a locked throw. That includes
   one that comes with Undo, Redo or another piece.
-- A video is filmed as the piece plays, for at least eight seconds of whole loops. Changing the piece,
-  pausing, muting or leaving the tab cancels it. It’s an MP4 or a WebM, as the browser allows.
+- A video is filmed as the piece plays. It has half a beat to lead in, and then at least eight
+  seconds of whole loops. Changing the piece, pausing, muting or leaving the tab cancels it. It’s an
+  MP4 or a WebM, as the browser allows.
+- Each tab keeps its own piece through a reload, and a new tab opens on the last one that she
+  changed. A piece from a link takes the place of hers only once she changes it.
+- The show, and its sound, wait while the tab is hidden.
 
 ## The code
 
-It’s all in site/src, apart from the script in test/.
+It’s all in site/src, apart from the scripts in test/.
 
 | Folder | What’s there |
 |-|-|
@@ -89,4 +114,4 @@ It’s all in site/src, apart from the script in test/.
 The page uses Stet’s look, icons, toasts, tooltips, shortcuts and extra/undo. It leaves
 extra/data_table, since the score and the shelf have nothing to sort or filter, and extra/themed,
 since the six moods’ colors are known in advance. It leaves widgets/menus and widgets/dialog too,
-since every choice fits in sight of the stage, and anything that’s removed can be put back.
+since every choice fits in sight of the stage, and a removed piece can be put back from its toast.
