@@ -25,6 +25,10 @@ pub QuietSpeaker is Speaker {
   fn play(self, _mood: Mood, _key: Key, _beats: Beats, _struck_at: F64) {}
 }
 
+pub fn click_if_offered(tab: BrowserTab, target: Str) {
+  if tab.count(target) == 1 and tab.is_enabled(target) { tab.click(target) }
+}
+
 // The throws in the score.
 pub fn numbers(tab: BrowserTab) -> Text { tab.texts(css(".throw")).join("") }
 

@@ -3,7 +3,8 @@
 import random
 import test_tabs { BrowserTab, css, open_tab, role, wait }
 import ./helpers {
-  DarkProjector, QuietSpeaker, expect_one_piece_shown, heard, last_scene, piece_in,
+  DarkProjector, QuietSpeaker, click_if_offered, expect_one_piece_shown, heard, last_scene,
+  piece_in,
 }
 import ./rules/keyboard { Key }
 import ./rules/mood { Mood }
@@ -36,10 +37,6 @@ type Frames = Int where 0 <= it <= 15
 type Session = List<(Step, Frames)> where it.size <= 6
 
 const classics = ["441", "531", "51", "7531", "97531"]
-
-fn click_if_offered(tab: BrowserTab, target: Str) {
-  if tab.count(target) == 1 and tab.is_enabled(target) { tab.click(target) }
-}
 
 fn perform(tab: BrowserTab, step: Step) {
   length = piece_in(tab).pattern.length()
