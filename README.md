@@ -21,9 +21,6 @@ It’s written in Stet, whose pages are experimental, and has been tried only in
 
 ## Questions for the owner
 
-- **Should work that isn’t on the shelf be safer?** Undo doesn’t outlast a reload, and only the last
-  piece that she changed outlasts its tab. So if she changes a friend’s piece and then reloads, her
-  own is gone unless she kept it. The page could shelve hers for her, or save Undo’s steps.
 - **Should removing a piece be final after ten seconds?** “Put it back” lasts that long, and Undo
   doesn’t cover the shelf. The page could ask first, or keep a bin.
 - **Is a jump better than a missed lock?** With two locks, about one new length in eleven makes the
@@ -96,7 +93,12 @@ been measured, but nobody has listened to them yet.
   seconds of whole loops. Changing the piece, pausing, muting or leaving the tab cancels it. It’s an
   MP4 or a WebM, as the browser allows.
 - Each tab keeps its own piece through a reload, and a new tab opens on the last one that she
-  changed. A piece from a link takes the place of hers only once she changes it.
+  changed. Undo doesn’t outlast a reload.
+- A piece from a link takes the place of hers only once she changes it, opens another from the
+  shelf, or goes back to it by Redo. Hers, which is the one that Undo would bring back, then goes on
+  the shelf first, and a notice names it. It doesn’t if it’s there already, or is the opening piece
+  or the linked one. If the shelf can’t be saved, the change goes ahead, and a warning stays up to
+  say that only Undo has hers.
 - The show, and its sound, wait while the tab is hidden.
 
 ## The code

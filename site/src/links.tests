@@ -1,5 +1,5 @@
 // Trying out a friend's link never costs her the piece that she was working on.
-import test_tabs { BrowserTab, css, open_blank_tab, open_tab }
+import test_tabs { BrowserTab, css, open_blank_tab, open_tab, wait }
 import ./helpers { DarkProjector, click_if_offered, numbers, piece_in }
 import ./stage/projector { Projector }
 
@@ -10,6 +10,9 @@ const link = "/?piece=smoky.easy.5.5313.hfgi"
 // The opening piece, made Dreamy and with beat 2 locked.
 const hers = "dreamy.lively.7.753163353453.kMeibhfgeijh"
 const kept_notice = "Your own piece is on your shelf, as “Dreamy no. 1”."
+
+const lost_notice =
+  "Your own piece wasn’t kept, since the shelf couldn’t be saved. Undo still has it."
 
 fn cards(tab: BrowserTab) -> List<Text> { tab.texts(css(".perform small")) }
 
@@ -99,4 +102,85 @@ test "whatever she does with a link, her piece is shelved just when it's replace
 ) {
   set_time_limit(120s)
   expect_hers_safe(session)
+}
+
+test "if she leaves the link and comes back by Redo, hers is shelved even a second time" {
+  expect_hers_safe([:change, :undo, :undo, :remove, :redo])
+}
+
+test "opening a piece from the shelf in place of a link puts hers there too" {
+  tab = open_link_over(hers)
+  for step in ["Fiery", "Keep this piece", "Remove Dreamy no. 1", "Undo", "Undo"] {
+    tab.click(step)
+  }
+
+  tab.visit(link)
+  tab.click("Perform Fiery no. 2")
+  expect tab.is_visible("Your own piece is on your shelf, as “Dreamy no. 3”.")
+  expect cards(tab) == ["4 balls · Dreamy · Lively", "3 balls · Fiery · Easy"]
+}
+
+test "nothing is added if she goes straight back, or if hers is on the shelf already" {
+  tab = open_tab("/")
+  tab.click("Dreamy")
+  own = piece_in(tab)
+  tab.visit(link)
+  tab.click("Undo")
+  expect piece_in(tab) == own and cards(tab).is_empty()
+  tab.click("Keep this piece")
+  tab.visit(link)
+  tab.click("Study")
+  expect cards(tab).size == 1 and not tab.is_visible(kept_notice)
+}
+
+test "nothing is added if hers is the opening piece, or the linked one, or she has none" {
+  tab = open_tab(each("/", link))
+  if each(false, true) { tab.store(:session, "draft", "smoky.easy.5.5313.hfgi") }
+  tab.visit(link)
+  tab.click("Study")
+  expect piece_in(tab).tempo == :study and cards(tab).is_empty()
+}
+
+test "nothing is added while she only watches, or once she's back at work on her own" {
+  tab = open_link_over(hers)
+  for step in ["Pause", "Beat 1: 5", "Easy", "Copy a link"] { tab.click(step) }
+  tab.reload()
+  for step in ["Undo", "Regrow", "Undo", "Redo"] { tab.click(step) }
+  expect cards(tab).is_empty()
+}
+
+test "two tabs that each change a link shelve her piece once" {
+  (one, other) = (open_link_over(hers), open_tab(link))
+  one.click("Study")
+  other.click("Wild")
+  expect cards(one) == ["4 balls · Dreamy · Lively"] and cards(other) == cards(one)
+}
+
+test "if the shelf can't be saved, the change goes ahead, and she's told that Undo has hers" {
+  tab = open_link_over(hers)
+  tab.set_storage_full(true)
+  tab.click("Study")
+  expect tab.texts(css(".settings [aria-pressed=true]")).has("Study")
+  expect not tab.is_visible(kept_notice)
+  tab.click("Pause")
+  wait(1m)
+  expect tab.is_visible(lost_notice)
+  for _ in 0..2 { tab.click("Undo") }
+  expect numbers(tab) == "753163353453" and tab.texts(css(".locked .throw")) == ["5"]
+
+  // The card that the failed save left on the shelf doesn't pass for a kept piece.
+  tab.set_storage_full(false)
+  tab.click("Redo")
+  expect tab.is_visible(kept_notice)
+  tab.reload()
+  expect cards(tab) == ["4 balls · Dreamy · Lively"]
+}
+
+test "a full shelf gives no warning about a piece that's safely on it" {
+  tab = open_link_over(hers)
+  for step in ["Undo", "Keep this piece"] { tab.click(step) }
+  tab.visit(link)
+  tab.set_storage_full(true)
+  for step in ["Keep this piece", "Study"] { tab.click(step) }
+  expect not tab.is_visible(lost_notice)
 }

@@ -2,6 +2,7 @@
 import json { Json }
 import storage
 import widgets/toasts
+import ../rules/piece { Piece }
 import ./studio
 
 pub data Kept { key code: Text, name: Text }
@@ -13,21 +14,45 @@ Shelf is Json
 
 fn Shelf.has(self, code: Str) -> Bool { @pieces.any(kept => kept.code == code) }
 
-live saved = storage.slot("shelf", Shelf {})
+const storage_key = "shelf"
+live saved = storage.slot(storage_key, Shelf {})
 
 pub live pieces = @saved.value.pieces
 
 // A slot goes on showing a change that it couldn't save, and that piece isn't safe yet.
 pub live has_current = not @saved.has_failed and @saved.value.has(studio.piece.code())
 
-pub fn keep_current() {
-  (code, mood) = (studio.piece.code(), studio.piece.mood)
+pub fn keep_current() { _ = keep(studio.piece) }
+
+// Gives the name that the piece has on the shelf.
+fn keep(piece: Piece) -> Text {
+  (code, mood) = (piece.code(), piece.mood)
   @saved.change(shelf => {
-    if shelf.has(code) { return }
+    if shelf.pieces.first_where(kept => kept.code == code) is some(kept) { return kept.name }
     shelf.count += 1
-    shelf.pieces.insert(0, Kept { code, name: "{mood.label} no. {shelf.count}" })
+    name = "{mood.label} no. {shelf.count}"
+    shelf.pieces.insert(0, Kept { code, name })
+    name
   })
 }
+
+// Keeps her own piece for her, since a friend's is about to take its place.
+pub fn rescue(own: Piece) {
+  if stored()?.has(own.code()) == true { return }
+  name = keep(own)
+  if @saved.has_failed {
+    toasts.show(
+      "Your own piece wasn’t kept, since the shelf couldn’t be saved. Undo still has it.",
+      kind: :warning,
+      duration: 0s,
+    )
+  } else {
+    toasts.show("Your own piece is on your shelf, as “{name}”.", kind: :success)
+  }
+}
+
+// The shelf that a reload would find. Once a save has failed, the slot can't tell what that is.
+fn stored() -> Shelf? { json.try_decode<Shelf>(try Storage.get(:local, storage_key)) }
 
 pub fn rename(code: Str, name: Str) {
   @saved.change(shelf => {

@@ -11,6 +11,7 @@ import ../rules/mood { Mood }
 import ../rules/notation { read_pattern }
 import ../rules/pattern { Swap, keeps_locks }
 import ../rules/piece { Piece, Tempo, opening }
+import ./shelf
 
 pub var piece = linked_piece() else draft() else opening()
 pub live pattern = @piece.pattern
@@ -25,6 +26,9 @@ pub live selection = @selected.map(slot => (slot, @pattern.throws[slot]))
 var history = undo.History<Piece>.new()
 pub live can_undo = @history.can_undo()
 pub live can_redo = @history.can_redo()
+
+// Her own piece, for as long as the history starts with the step from it to a linked one.
+var before_link: Piece? = none
 
 fn linked_piece() -> Piece? { Piece.from_code(try router.query("piece")) }
 
@@ -47,6 +51,7 @@ task arrive {
     save_draft(:session)
   } else if draft() is some(own) and own != @piece {
     @history.record(own)
+    @before_link = own
     toasts.show("Opened a shared piece. Undo brings back your own.")
   }
 }
@@ -63,6 +68,13 @@ fn revise(take next: Piece) {
 
 fn change_to(take next: Piece) {
   if next == @piece { return }
+  if linked_piece() is not none {
+    shelve_own()
+  } else if not @can_undo {
+    // She has gone back to her own piece, and is working on it.
+    @before_link = none
+  }
+
   @history.record(replace(edit @piece, next))
   settle_change()
 }
@@ -72,7 +84,13 @@ pub fn step_back() {
 }
 
 pub fn step_forward() {
+  // Going forward into the link again puts its piece in the drafts, as a change to it would.
+  if @can_redo and not @can_undo { shelve_own() }
   if @history.redo(edit @piece) { settle_change() }
+}
+
+fn shelve_own() {
+  if @before_link is some(own) and own != opening() { shelf.rescue(own) }
 }
 
 fn settle_change() {
