@@ -60,3 +60,14 @@ test "locking a throw that no ball can now get to cuts to the pattern, so that i
   wait(300ms)
   expect last_scene().flights.any(it => (it.thrown, it.beats) == (2, 5))
 }
+
+test "a throw of ten or more is refused, and isn't juggled as two throws" {
+  tab = open_tab("/")
+  for text in ["11 1", "11,1", "10 8 6 4 2"] {
+    tab.type("Siteswap", text)
+    tab.click("Juggle it")
+    expect tab.texts(css(".typing [role=alert]"))
+      == ["She throws no higher than 9. If each digit is a throw, leave out the spaces and commas."]
+    expect numbers(tab) == "753163353453" and tab.is_disabled("Undo")
+  }
+}
