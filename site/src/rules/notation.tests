@@ -35,3 +35,30 @@ test "any digits are either juggled as they're written, or refused" (digits: Lis
   pattern = read(text) catch _ { return }
   expect pattern.numbers() == text.repeat(pattern.length() / text.size)
 }
+
+// The numbers that she juggles, or else the complaint.
+fn answer_to(text: Str) -> Text {
+  pattern = read(text) catch mistake { return mistake.explain() }
+  pattern.numbers()
+}
+
+test "spaces and commas change nothing, unless they set apart a number from 10 to 19" {
+  (digits, gap, edge) = (each(1..=3), each(" ", ",", " ,  ", "\t"), each("", " ", ","))
+  for number in 0..Int(10).pow(digits) {
+    group = number.zero_pad(digits)
+    writings: List<List<Text>> = [
+      [group],
+      [group, "1"],
+      ["51", group],
+      ["3", group, "3".repeat(17)],
+    ]
+    for groups in writings {
+      answer = answer_to(edge + groups.join(gap) + edge)
+      if groups.size > 1 and digits == 2 and 10 <= number <= 19 {
+        expect answer.starts_with("She throws no higher than 9.")
+      } else {
+        expect answer == answer_to(groups.join("")) and not answer.starts_with("She throws")
+      }
+    }
+  }
+}
