@@ -28,8 +28,6 @@ It’s written in Stet, whose pages are experimental, and has been tried only in
   She could miss the locked throw once instead.
 - **Is a tune that only starts elsewhere a new tune?** About one mutation in a hundred gives the same
   loop, shifted against the beats. Those are offered, and could be left out.
-- **Should “11 1” be refused?** Each digit is a throw, and spaces and commas are ignored. So that’s
-  juggled as 111, though a juggler may mean an 11 and a 1. Refusing it would refuse “531 531” too.
 
 ## The rules, and how they’re checked
 
@@ -77,6 +75,10 @@ been measured, but nobody has listened to them yet.
 
 - There are 1 to 7 balls, throws go up to 9, and a loop has an even number of beats from 4 to 16, so
   that a throw always comes from the same hand. A short or odd pattern that’s typed is repeated.
+- Each digit that’s typed is a throw, and spaces and commas are ignored. But if they part the digits
+  into two or more groups, and any group is a two-digit number from 10 to 19, the text is refused.
+  So “11 1” is refused, while “11” and “51 51” are juggled. Only the complaint about characters that
+  aren’t digits comes before that one.
 - A 0, a 1 and a 2 don’t reach the floor, and are the tune’s rests.
 - Regrowing looks for a pattern that has a tune, and then for one that’s new. A typed or a mutated
   pattern may have no tune.

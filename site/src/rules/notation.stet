@@ -5,6 +5,7 @@ import ./pattern { Balls, Pattern, Throw, find_collision, keeps_locks, max_balls
 
 pub type Mistake =
   | not_digits
+  | too_high
   | too_long
   | uneven(total: Int, count: Int)
   | collision(first: Int, second: Int)
@@ -14,6 +15,8 @@ pub type Mistake =
 pub fn Mistake.explain(self) -> Text {
   match self {
     :not_digits => "Write a digit from 0 to 9 for each throw, as in 531."
+    :too_high =>
+      "She throws no higher than 9. If each digit is a throw, leave out the spaces and commas."
     :too_long =>
       "That’s too long. A loop has up to {max_length} beats, and an odd pattern has to fit twice."
     :uneven(total, count) =>
@@ -56,8 +59,16 @@ fn read_throws(text: Str) -> List<Throw> {
   }
 
   if throws.is_empty() { fail Mistake.not_digits }
+  if has_two_digit_throw(text) { fail Mistake.too_high }
   if even_length(throws.size) > max_length { fail Mistake.too_long }
   throws
+}
+
+// A juggler who writes "11 1" may well mean an 11 and a 1, but "51 51" is four throws.
+fn has_two_digit_throw(text: Str) -> Bool {
+  spaced = text.replace(",", " ")
+  groups = spaced.words().list()
+  groups.size > 1 and groups.any(group => group.size == 2 and group.starts_with("1"))
 }
 
 fn even_length(count: Size) -> Int {

@@ -13,7 +13,8 @@ test "the balls are worked out, and the highest throw is raised if it has to be"
 }
 
 test "each mistake is told apart" {
-  for text in ["", " ", "b97531", "5-3-1", "(4,4)"] { expect read(text) fails :not_digits }
+  for text in ["", " ", "b97531", "5-3-1", "(4,4)", "11 b"] { expect read(text) fails :not_digits }
+  for text in ["11 1", "11,1", "10 8 6 4 2"] { expect read(text) fails :too_high }
   for text in ["123456789", "3".repeat(18)] { expect read(text) fails :too_long }
   expect read("532") fails :uneven(10, 3)
   expect read("3543") fails :uneven(15, 4)
@@ -61,4 +62,15 @@ test "spaces and commas change nothing, unless they set apart a number from 10 t
       }
     }
   }
+}
+
+test "other groups of digits are read a digit at a time" {
+  expect ["531 531", "5, 3, 1", "51 51", " 11 "].map(text => read(text).numbers())
+    == ["531531531531", "531531531531", "51515151", "11111111"]
+}
+
+test "whatever may come between two throws also sets a number apart" {
+  gap = "{Char(u8(each(0..128)))}"
+  is_gap = answer_to("5{gap}1") == "51515151"
+  expect answer_to("11{gap}1").starts_with("She throws") == is_gap
 }
