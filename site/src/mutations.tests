@@ -24,6 +24,19 @@ test "every mutation is counted, and comes up once" {
   expect offers.size == 31 and Set.of(offers).size == 31
 }
 
+test "the same loop begun at another point is neither offered nor counted" {
+  (code, wanted) = each<(Text, List<Text>)>(
+    // 4112 also plays one B4 every four beats.
+    ("sunny.lively.5.5111.gigi", ["2411", "3131"]),
+    // 7302 is the same two notes, a beat and a half later.
+    ("wistful.easy.7.7401.jjgi", ["2451", "4404", "5601", "6411", "7131"]),
+    // 4000 is the same note, but 0004 is another, and the other two have none.
+    ("sunny.lively.4.3001.gigi", ["0004", "1201", "2011"]),
+  )
+  tab = open_tab("/?piece={code}")
+  expect all_offers(tab) == wanted and tab.texts(css(".count")) == ["{wanted.size} possible"]
+}
+
 test "picking a throw offers just its mutations, and taking one changes the tune" {
   tab = open_tab("/")
   tab.click("Beat 1: 7")
