@@ -1,12 +1,12 @@
 // The changes that the page offers to make to a pattern.
 import random
 import ./pattern { Pattern, Swap, keeps_locks }
-import ./tune { melody }
+import ./tune { melody, sound_alike }
 
 pub data Mutation { swap: Swap, outcome: Pattern }
 
 spec fn is_audible(pattern: Pattern, swap: Swap) -> Bool {
-  pattern.can_swap(swap) and melody(pattern.swapped(swap)) != melody(pattern)
+  pattern.can_swap(swap) and not sound_alike(pattern, pattern.swapped(swap))
 }
 
 // Every swap that can be heard. Two throws at one key may trade landings and play the same tune.
@@ -16,7 +16,7 @@ pub fn mutations(pattern: Pattern) -> List<Mutation> {
   }
 
   claim every offer in result { keeps_locks(pattern.throws, offer.outcome.throws) }
-  claim every offer in result { melody(offer.outcome) != melody(pattern) }
+  claim every offer in result { not sound_alike(pattern, offer.outcome) }
   claim every swap: Swap {
     if is_audible(pattern, swap) {
       any offer in result { offer.swap == swap }
@@ -43,7 +43,7 @@ pub fn mutations(pattern: Pattern) -> List<Mutation> {
 // that the first few aren't all at the start of the loop.
 pub fn offers(pattern: Pattern, slot: Int?) -> List<Mutation> {
   claim every offer in result { keeps_locks(pattern.throws, offer.outcome.throws) }
-  claim every offer in result { melody(offer.outcome) != melody(pattern) }
+  claim every offer in result { not sound_alike(pattern, offer.outcome) }
   claim is_permutation(
     result,
     mutations(pattern).filter(offer => slot.map(it => offer.changes(it)) else true),

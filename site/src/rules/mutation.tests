@@ -1,6 +1,9 @@
 import random
 import ./growth { Recipe, regrow }
-import ./samples { pattern_of }
+import ./keyboard { Key }
+import ./pattern { Balls }
+import ./performance { Performance }
+import ./samples { pattern_of, throws_of }
 
 fn offered(pattern: Pattern) -> List<Text> {
   mutations(pattern).map(offer => offer.outcome.numbers())
@@ -59,4 +62,53 @@ test "every trade of landings is allowed, unless it's too high or touches a lock
 
   expect pattern.swaps().map(swap => pattern.swapped(swap).numbers()).sorted()
     == all_trades(pattern)
+}
+
+// Listens to a performance, and gives one loop's keys, each with the ticks until the next note.
+fn keys_and_gaps(pattern: Pattern) -> List<(Int, Int)> {
+  var show = Performance(pattern, 0), heard = List<(Int, Int)>()
+  for tick in 0..4 * pattern.length() {
+    if show.step() is some(ball) { heard.push((ball.key, tick)) }
+  }
+
+  List.filled_by(heard.size / 2, at => (heard[at].0, heard[at + 1].1 - heard[at].1))
+}
+
+fn is_new_tune(before: Pattern, after: Pattern) -> Bool {
+  (one, other) = (keys_and_gaps(before), keys_and_gaps(after))
+  for first in 0..=one.size {
+    if one[first..] + one[..first] == other { return false }
+  }
+
+  true
+}
+
+fn expect_new_tunes_offered(pattern: Pattern) {
+  expect mutations(pattern).map(offer => offer.swap)
+    == pattern.swaps().filter(swap => is_new_tune(pattern, pattern.swapped(swap)))
+}
+
+test "in any loop of four beats, a swap is offered just if its keys or gaps are new" {
+  set_time_limit(120s)
+  keys = each<List<Key>>([7, 7, 7, 7], [6, 8, 6, 8], [7, 7, 7, 9], [5, 6, 7, 8])
+  for code in 0..10_000 {
+    throws = throws_of(code.zero_pad(4), keys: keys)
+    balls = Balls.of(throws.sum(throw => throw.beats) / 4) else continue
+    expect_new_tunes_offered(Pattern.of(balls, 9, throws) else continue)
+  }
+}
+
+// With just two keys, a longer tune often meets itself.
+test "in a longer loop, a swap is offered just if its keys or gaps are new" (
+  recipe: Recipe,
+  seed: u8,
+  odd_one: u8,
+) {
+  var rng = random.new(seed)
+  grown = regrow(pattern_of("3333"), recipe, edit rng) else return
+  keys: List<Key> = List.filled_by(
+    grown.length(),
+    slot => if slot == Int(odd_one) % grown.length() { 8 } else { 7 },
+  )
+  expect_new_tunes_offered(pattern_of(grown.numbers(), keys: keys))
 }

@@ -58,3 +58,18 @@ pub fn notes(pattern: Pattern) -> List<Note> {
 pub fn melody(pattern: Pattern) -> List<(Int, Key)> {
   notes(pattern).map(note => (note.tick, note.key))
 }
+
+// Whether `other` plays just the keys that `one` does, each of them `shift` ticks later round the loop.
+pub spec fn is_shifted(one: Pattern, other: Pattern, shift: Int) -> Bool {
+  ticks = ticks_in_loop(one)
+  every tick in 0..ticks {
+    every key: Key {
+      melody(one).has((tick, key)) == melody(other).has(((tick + shift) % ticks, key))
+    }
+  }
+}
+
+// Two loops of one length sound alike if they differ only in where they begin.
+pub spec fn sound_alike(one: Pattern, other: Pattern) -> Bool {
+  any shift in 0..ticks_in_loop(one) { is_shifted(one, other, shift) }
+}
