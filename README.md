@@ -26,8 +26,6 @@ It’s written in Stet, whose pages are experimental, and has been tried only in
 - **Is a jump better than a missed lock?** With two locks, about one new length in eleven makes the
   stage cut to the pattern. So does under one lock in a hundred that’s added just after a regrowing.
   She could miss the locked throw once instead.
-- **Is a tune that only starts elsewhere a new tune?** About one mutation in a hundred gives the same
-  loop, shifted against the beats. Those are offered, and could be left out.
 
 ## The rules, and how they’re checked
 
@@ -39,7 +37,7 @@ It’s written in Stet, whose pages are experimental, and has been tried only in
 | A bounce is aimed at a key within reach. | Of every pattern, and of every ball in play. | That a 5 reaches five keys either side of its hand, and so on. |
 | A note sounds only when a ball hits its key. | A step of the performance reports a ball exactly when it’s due on its key. The page asks the speaker for one note for each such strike, of that key and in the piece’s mood, and for none while it’s muted. Nothing else asks for a note. | That the ball is drawn on the key at that moment. That the speaker starts the sound that it’s asked for, in tune and in time. |
 | The score and the WAV file have the tune that she plays. | Both are written from a list that has one note for each bounce, on the tick and the key that the throw strikes. | That they show and play that list. |
-| A mutation swaps two landing times, and changes the tune. | It changes just those two throws. The offers are all the allowed swaps that give different notes or timing, and no others. | That every swap is allowed unless it’s too high or touches a lock, and that the page lists the offers. |
+| A mutation swaps two landing times, and changes the tune. | It changes just those two throws. The offers are all the allowed swaps whose tune isn’t the present loop, as it is or begun any number of half beats later, and no others. | That every swap is allowed unless it’s too high or touches a lock, and that the page lists the offers. |
 | No mutation that’s offered disturbs a locked throw. | Of every offer. The page’s functions that mutate, regrow, aim, take a typed pattern and set the mood or the tempo all keep the locked throws. | That each button calls the right one, and that a choice is dimmed only if no pattern could fit around the locks. |
 | A locked throw is really made. | On its beat, at its height and its key, even while she works her way into a changed pattern. | |
 | She works her way into a change, with the balls in the air. | She always can, if the balls and the length are the same and no lock is added. Mutating, regrowing and aiming add none. Each ball keeps its landing and its key as she does. | That the balls are drawn on the stage throughout, that she’s in the new pattern within 18 beats, and that a new length or lock makes her cut only if there’s no way to make the locked throws. |
@@ -82,6 +80,8 @@ been measured, but nobody has listened to them yet.
 - A 0, a 1 and a 2 don’t reach the floor, and are the tune’s rests.
 - Regrowing looks for a pattern that has a tune, and then for one that’s new. A typed or a mutated
   pattern may have no tune.
+- A mutation isn’t offered or counted if its tune has the same keys in the same order round the
+  loop, with the same gaps between them. How loud the notes are makes no difference.
 - A lock holds a throw’s beat, its height and its step in the scale. A new mood retunes the whole
   keyboard, so it may move a locked note by a semitone. Opening another piece replaces the
   locks along with everything else, and Undo brings them back.

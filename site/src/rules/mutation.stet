@@ -1,7 +1,7 @@
 // The changes that the page offers to make to a pattern.
 import random
 import ./pattern { Pattern, Swap, keeps_locks }
-import ./tune { melody, sound_alike }
+import ./tune { is_same_loop, sound_alike }
 
 pub data Mutation { swap: Swap, outcome: Pattern }
 
@@ -9,7 +9,8 @@ spec fn is_audible(pattern: Pattern, swap: Swap) -> Bool {
   pattern.can_swap(swap) and not sound_alike(pattern, pattern.swapped(swap))
 }
 
-// Every swap that can be heard. Two throws at one key may trade landings and play the same tune.
+// Every swap that can be heard. Two throws may trade landings and play the same loop, either as it
+// was or begun at another point.
 pub fn mutations(pattern: Pattern) -> List<Mutation> {
   claim every offer in result {
     pattern.can_swap(offer.swap) and offer.outcome == pattern.swapped(offer.swap)
@@ -33,7 +34,7 @@ pub fn mutations(pattern: Pattern) -> List<Mutation> {
     }
 
     outcome = pattern.swapped(swap)
-    if melody(outcome) != melody(pattern) { found.push(Mutation { swap, outcome }) }
+    if not is_same_loop(pattern, outcome) { found.push(Mutation { swap, outcome }) }
   }
 
   found

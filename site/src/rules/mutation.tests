@@ -4,6 +4,7 @@ import ./keyboard { Key }
 import ./pattern { Balls }
 import ./performance { Performance }
 import ./samples { pattern_of, throws_of }
+import ./tune { melody }
 
 fn offered(pattern: Pattern) -> List<Text> {
   mutations(pattern).map(offer => offer.outcome.numbers())
@@ -19,7 +20,10 @@ test "two throws that trade landings trade places in the tune" {
 test "a swap that can't be heard isn't offered" {
   pattern = pattern_of("4444", keys: [7, 7, 7, 9], highest: 5)
   expect pattern.swaps().size == 4
-  expect offered(pattern) == ["4453", "3445"]
+
+  // Two of those swap a key with itself, and the other two just move the odd one round the loop.
+  expect offered(pattern).is_empty()
+  expect offered(pattern_of("4444", keys: [7, 7, 8, 9], highest: 5)) == ["4534", "4453", "3445"]
 }
 
 test "a mutation knows which two throws it changes" {

@@ -56,20 +56,56 @@ pub fn notes(pattern: Pattern) -> List<Note> {
 
 // What's heard, and when, whichever throws play it.
 pub fn melody(pattern: Pattern) -> List<(Int, Key)> {
+  claim every note in result { 0 <= note.0 < ticks_in_loop(pattern) }
+
   notes(pattern).map(note => (note.tick, note.key))
 }
 
-// Whether `other` plays just the keys that `one` does, each of them `shift` ticks later round the loop.
-pub spec fn is_shifted(one: Pattern, other: Pattern, shift: Int) -> Bool {
-  ticks = ticks_in_loop(one)
+// Whether `other` has just the notes of `tune`, each `shift` ticks later round a loop of `ticks`.
+spec fn is_shifted(tune: [(Int, Key)], other: [(Int, Key)], shift: Int, ticks: Int) -> Bool {
   every tick in 0..ticks {
-    every key: Key {
-      melody(one).has((tick, key)) == melody(other).has(((tick + shift) % ticks, key))
-    }
+    every key: Key { tune.has((tick, key)) == other.has(((tick + shift) % ticks, key)) }
   }
 }
 
 // Two loops of one length sound alike if they differ only in where they begin.
 pub spec fn sound_alike(one: Pattern, other: Pattern) -> Bool {
-  any shift in 0..ticks_in_loop(one) { is_shifted(one, other, shift) }
+  ticks = ticks_in_loop(one)
+  any shift in 0..ticks { is_shifted(melody(one), melody(other), shift, ticks) }
+}
+
+pub fn is_same_loop(one: Pattern, other: Pattern) -> Bool {
+  require one.length() == other.length()
+  claim result == sound_alike(one, other)
+
+  (tune, other_tune, ticks) = (melody(one), melody(other), ticks_in_loop(one))
+  for shift in 0..ticks {
+    if lines_up(tune, other_tune, shift, ticks) { return true }
+  }
+
+  false
+}
+
+fn lines_up(tune: [(Int, Key)], other: [(Int, Key)], shift: Int, ticks: Size) -> Bool {
+  proved require 0 <= shift < ticks
+  proved require every note in tune { 0 <= note.0 < ticks }
+  proved require every note in other { 0 <= note.0 < ticks }
+  claim result == is_shifted(tune, other, shift, ticks)
+
+  for (tick, key) in tune {
+    if not other.has(((tick + shift) % ticks, key)) {
+      prove tune.has((tick, key))
+      return false
+    }
+  }
+
+  for (tick, key) in other {
+    earlier = (tick + ticks - shift) % ticks
+    if not tune.has((earlier, key)) {
+      prove other.has(((earlier + shift) % ticks, key))
+      return false
+    }
+  }
+
+  true
 }
