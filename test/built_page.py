@@ -43,8 +43,8 @@ class Handler(http.server.SimpleHTTPRequestHandler):
         pass
 
 
-def listen(listener, address="/", **constants):
-    """Gives what `listen()` in the file `listener` returns. The file can read the constants."""
+def listen(scripts, address="/", **constants):
+    """Gives what `listen()` in the files `scripts` returns. They can read the constants."""
     chromium = os.environ.get("CHROME_PATH") or shutil.which("chromium")
     if not chromium:
         sys.exit("Put chromium on PATH, or name it in CHROME_PATH.")
@@ -52,7 +52,7 @@ def listen(listener, address="/", **constants):
     server.reports = queue.Queue()
     server.listener = "\n".join(
         [f"const {name} = {json.dumps(value)};" for name, value in constants.items()]
-        + [pathlib.Path(__file__).with_name(it).read_text() for it in [listener, "built_page.js"]]
+        + [pathlib.Path(__file__).with_name(it).read_text() for it in [*scripts, "built_page.js"]]
     )
     threading.Thread(target=server.serve_forever, daemon=True).start()
     with tempfile.TemporaryDirectory(ignore_cleanup_errors=True) as profile:

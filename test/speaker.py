@@ -59,4 +59,4 @@ def check(report):
     expect("the sounds while the browser has suspended them", report["suspended"], [])
 
 
-check(listen("speaker.js", moods=[mood for mood, _, _ in LOOPS]))
+check(listen(["speaker.js"], moods=[mood for mood, _, _ in LOOPS]))

@@ -14,7 +14,7 @@ LEEWAY_SECONDS = 0.3
 
 def check(code, notes, is_after_pause=False):
     """The video has all the sound that the page made while it was filmed, the silences included."""
-    report = listen("video.js", f"/?piece={code}", isAfterPause=is_after_pause)
+    report = listen(["film.js", "video.js"], f"/?piece={code}", isAfterPause=is_after_pause)
     played, heard = report["played"], report["heard"]
     expect(f"{code}: the notes played, and heard", (len(played), len(heard)), (notes, notes))
     pairs = [*zip(played, heard), (report["filmedSeconds"], report["soundSeconds"])]
