@@ -66,8 +66,11 @@ pitch, voice, loudness, side and time as the mood changes. It needs Python.
 
 Saving, links, two tabs at once, Undo and the layout are tested. Filming is tested with a stand-in
 for the browser’s recorder, and test/video.py records real videos and checks that each note is in
-them on time. Those are WebM, and no test makes an MP4 or looks at a video’s picture. The tunes have
-been measured, but nobody has listened to them yet.
+them on time. test/picture.py films the opening piece, and checks that every ball moves from start
+to end, and that each note’s key lights as it’s heard. So that a busy machine can’t fail it, it films
+in slow motion and on a smaller canvas, and of full speed it checks only that the recorder is offered
+at least 30 frames a second. All those videos are WebM, and no test makes an MP4. The tunes have been
+measured, but nobody has listened to them yet.
 
 ## Choices that the brief left open
 

@@ -66,7 +66,7 @@ def listen(scripts, address="/", **constants):
             start_new_session=True,
         )
         try:
-            report = server.reports.get(timeout=120)
+            report = server.reports.get(timeout=300)
         except queue.Empty:
             sys.exit("The page never reported. Did its sound start, and are its buttons there?")
         finally:
