@@ -19,14 +19,6 @@ It’s written in Stet, whose pages are experimental, and has been tried only in
     stet test --scripts # runs the tests, some of them in Chromium
     stet release        # writes site/dist, to be served at the top of a site
 
-## Questions for the owner
-
-- **Should removing a piece be final after ten seconds?** “Put it back” lasts that long, and Undo
-  doesn’t cover the shelf. The page could ask first, or keep a bin.
-- **Is a jump better than a missed lock?** With two locks, about one new length in eleven makes the
-  stage cut to the pattern. So does under one lock in a hundred that’s added just after a regrowing.
-  She could miss the locked throw once instead.
-
 ## The rules, and how they’re checked
 
 | Rule | Proved | Only tested |
@@ -37,7 +29,7 @@ It’s written in Stet, whose pages are experimental, and has been tried only in
 | A bounce is aimed at a key within reach. | Of every pattern, and of every ball in play. | That a 5 reaches five keys either side of its hand, and so on. |
 | A note sounds only when a ball hits its key. | A step of the performance reports a ball exactly when it’s due on its key. The page asks the speaker for one note for each such strike, of that key and in the piece’s mood, and for none while it’s muted. Nothing else asks for a note. | That the ball is drawn on the key at that moment. That the speaker starts the sound that it’s asked for, in tune and in time. |
 | The score and the WAV file have the tune that she plays. | Both are written from a list that has one note for each bounce, on the tick and the key that the throw strikes. | That they show and play that list. |
-| A mutation swaps two landing times, and changes the tune. | It changes just those two throws. The offers are all the allowed swaps whose tune isn’t the present loop, as it is or begun any number of half beats later, and no others. | That every swap is allowed unless it’s too high or touches a lock, and that the page lists the offers. |
+| A mutation swaps two landing times, and changes the tune. | It changes just those two throws. The offers are all the allowed swaps whose tune isn’t the present loop, as it is or begun any number of half beats later, and no others. | That every swap is allowed unless it’s too high or touches a lock, and that the page lists the offers. That the tunes which are compared are those that a performance plays. |
 | No mutation that’s offered disturbs a locked throw. | Of every offer. The page’s functions that mutate, regrow, aim, take a typed pattern and set the mood or the tempo all keep the locked throws. | That each button calls the right one, and that a choice is dimmed only if no pattern could fit around the locks. |
 | A locked throw is really made. | On its beat, at its height and its key, even while she works her way into a changed pattern. | |
 | She works her way into a change, with the balls in the air. | She always can, if the balls and the length are the same and no lock is added. Mutating, regrowing and aiming add none. Each ball keeps its landing and its key as she does. | That the balls are drawn on the stage throughout, that she’s in the new pattern within 18 beats, and that a new length or lock makes her cut only if there’s no way to make the locked throws. |
@@ -49,7 +41,7 @@ The proofs stop at these places:
   one in the score is checked after each event in every page test, but isn’t proved.
 - Those about regrowing, typing and the page’s functions say what’s kept, and would allow a change
   that did nothing. That a regrown pattern is new and has a tune, and that a typed one is juggled as
-  it’s written, are only tested.
+  it’s written or refused for a throw of ten, are only tested.
 - Locking, unlocking, Undo, Redo and opening another piece may change the locks. So could new code
   in state/studio.stet that set the piece without calling `revise`.
 - A claim says nothing about a call that panics.
@@ -64,13 +56,15 @@ Random sessions of clicks test that the locks hold, and that the stage, the scor
 agree from frame to frame. test/speaker.py listens to the built page in Chromium, for each sound’s
 pitch, voice, loudness, side and time as the mood changes. It needs Python.
 
-Saving, links, two tabs at once, Undo and the layout are tested. Filming is tested with a stand-in
-for the browser’s recorder, and test/video.py records real videos and checks that each note is in
-them on time. test/picture.py films the opening piece, and checks that every ball moves from start
-to end, and that each note’s key lights as it’s heard. So that a busy machine can’t fail it, it films
-in slow motion and on a smaller canvas, and of full speed it checks only that the recorder is offered
-at least 30 frames a second. All those videos are WebM, and no test makes an MP4. The tunes have been
-measured, but nobody has listened to them yet.
+Saving, links, two tabs at once, Undo and the layout are tested. That a friend’s link never costs
+her own piece without warning is tested with each control and in random sessions, and isn’t proved.
+
+Filming is tested with a stand-in for the browser’s recorder, and test/video.py records real videos
+and checks that each note is in them on time. test/picture.py films the opening piece, and checks
+that every ball moves from start to end, and that each note’s key lights as it’s heard. So that a
+busy machine doesn’t fail it, it films in slow motion and on a smaller canvas. Of full speed, it
+checks only that the recorder is offered at least 30 frames a second. All those videos are WebM, and
+no test makes an MP4. The tunes have been measured, but nobody has listened to them yet.
 
 ## Choices that the brief left open
 
@@ -93,12 +87,15 @@ measured, but nobody has listened to them yet.
   sound too. She never gives up a locked throw for one of those.
 - A new number of balls, or a change while paused, cuts straight to the new pattern. So does a new
   length or a new lock, if the balls in the air leave no way to make a locked throw. That includes
-  one that comes with Undo, Redo or another piece.
+  one that comes with Undo, Redo or another piece. A cut to the pattern is better than a missed lock.
 - A video is filmed as the piece plays. It has half a beat to lead in, and then at least eight
   seconds of whole loops. Changing the piece, pausing, muting or leaving the tab cancels it. It’s an
   MP4 or a WebM, as the browser allows.
 - Each tab keeps its own piece through a reload, and a new tab opens on the last one that she
-  changed. Undo doesn’t outlast a reload.
+  changed. So of two pieces in two tabs, the one that was changed earlier ends with its tab, unless
+  it’s on the shelf.
+- Undo doesn’t outlast a reload, and doesn’t cover the shelf. Removing a piece is final after ten
+  seconds, which is how long “Put it back” lasts.
 - A piece from a link takes the place of hers only once she changes it, opens another from the
   shelf, or goes back to it by Redo. Hers, which is the one that Undo would bring back, then goes on
   the shelf first, and a notice names it. It doesn’t if it’s there already, or is the opening piece
