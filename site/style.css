@@ -64,6 +64,11 @@ h2 {
   gap: 0.9rem;
 }
 
+/* The notice of a failed save would cover the warning that her own piece wasn't kept. */
+body:has(#notices [role="alert"]) .toasts {
+  --toasts-inset: auto 1rem 5rem auto;
+}
+
 @media (max-width: 60rem) {
   .page {
     display: flex;

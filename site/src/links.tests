@@ -184,3 +184,16 @@ test "a full shelf gives no warning about a piece that's safely on it" {
   for step in ["Keep this piece", "Study"] { tab.click(step) }
   expect not tab.is_visible(lost_notice)
 }
+
+test "on a phone, the notice of a failed save doesn't cover the warning about her piece" {
+  tab = open_link_over(hers)
+  tab.click("Pause")
+  wait(10s)
+  tab.resize(360, 740)
+  tab.set_storage_full(true)
+  tab.click("Study")
+  wait(1s)
+  warning = tab.bounding_box(css("[data-kind=warning]"))
+  notice = tab.bounding_box(css("#notices"))
+  expect warning.y >= 0.0 and warning.y + warning.height <= notice.y and notice.height > 0.0
+}
