@@ -65,7 +65,7 @@ h2 {
 }
 
 /* The notice of a failed save would cover the warning that her own piece wasn't kept. */
-body:has(#notices [role="alert"]) .toasts {
+.save-failed .toasts {
   --toasts-inset: auto 1rem 5rem auto;
 }
 

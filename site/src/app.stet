@@ -6,6 +6,7 @@ import ./stage/camera { Camera, WebCamera }
 import ./stage/projector { CanvasProjector, Projector }
 import ./state/commands
 import ./state/player
+import ./state/shelf
 import ./state/studio
 import ./views/guide { Guide }
 import ./views/inspector { Inspector }
@@ -32,7 +33,7 @@ claim never uses studio.change_to except [
 ]
 
 view Page() {
-  <main class="page dark mood-{studio.piece.mood.name}" on.keydown={commands.press(event)}>
+  <main class="page dark mood-{studio.piece.mood.name}" class.save-failed={shelf.has_failed} on.keydown={commands.press(event)}>
     <header class="masthead">
       <h1>"The Juggler’s Piano"</h1>
       <p class="muted">"Real juggling patterns, whose bounces play a tune."</p>

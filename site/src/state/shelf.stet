@@ -18,6 +18,7 @@ const storage_key = "shelf"
 live saved = storage.slot(storage_key, Shelf {})
 
 pub live pieces = @saved.value.pieces
+pub live has_failed = @saved.has_failed
 
 // A slot goes on showing a change that it couldn't save, and that piece isn't safe yet.
 pub live has_current = not @saved.has_failed and @saved.value.has(studio.piece.code())
