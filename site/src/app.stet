@@ -33,7 +33,11 @@ claim never uses studio.change_to except [
 ]
 
 view Page() {
-  <main class="page dark mood-{studio.piece.mood.name}" class.save-failed={shelf.has_failed} on.keydown={commands.press(event)}>
+  <main
+    class="page dark mood-{studio.piece.mood.name}"
+    class.save-failed={shelf.has_failed}
+    on.keydown={commands.press(event)}
+  >
     <header class="masthead">
       <h1>"The Juggler’s Piano"</h1>
       <p class="muted">"Real juggling patterns, whose bounces play a tune."</p>

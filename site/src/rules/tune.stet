@@ -64,7 +64,9 @@ pub fn melody(pattern: Pattern) -> List<(Int, Key)> {
 // Whether `other` has just the notes of `tune`, each `shift` ticks later round a loop of `ticks`.
 spec fn is_shifted(tune: [(Int, Key)], other: [(Int, Key)], shift: Int, ticks: Int) -> Bool {
   every tick in 0..ticks {
-    every key: Key { tune.has((tick, key)) == other.has(((tick + shift) % ticks, key)) }
+    every key: Key {
+      tune.has((tick, key)) == other.has(((tick + shift) % ticks, key))
+    }
   }
 }
 
