@@ -11,6 +11,8 @@ siteswap. The page makes its own sound, and needs no server.
 - **Pick** a throw to see its path and aim it at another key. **Lock** the ones that you like.
 - **Keep** the piece on a shelf in your browser, or take it away as a video with sound, a WAV file,
   its numbers or a link.
+- Chain kept pieces into a **routine**. The page works out the throws that join them, and she
+  performs it round and round. It can be taken away in the same four ways.
 
 It’s written in Stet, whose pages are experimental, and has been tried only in Chromium.
 
@@ -18,6 +20,26 @@ It’s written in Stet, whose pages are experimental, and has been tried only in
     stet prove          # proves the claims
     stet test --scripts # runs the tests, some of them in Chromium
     stet release        # writes site/dist, to be served at the top of a site
+
+## Routines
+
+- There’s one routine, of up to six acts with the same number of balls. An act is a copy of a kept
+  piece and its name, and plays 1 to 4 whole loops, 2 at first. The last leads back to the first.
+- After each act comes a bridge, which leaves the balls due just when they would be if the next act
+  had always been looping. It has the smallest even number of beats that can, which may be none. Of
+  those, it has the lowest first throw, then the lowest second, and so on, from 0 to 9.
+- A bridge’s bounce borrows the key of the next act’s bounce that would have landed on the same
+  beat, or the nearest key in reach. If there’s no such bounce, it strikes C5.
+- An act’s mood and tempo last from its first beat to the end of its bridge. A note sounds in the
+  mood that’s in force when its ball strikes.
+- **Perform the routine** cuts to its top, and so does any change to it while it’s on stage. **Back
+  to my piece** cuts back, and so does changing or opening a piece, or emptying the routine.
+- While it’s on stage, Video, Sound, Pattern and Link give the routine. A recording has whole rounds,
+  and lasts at least eight seconds. Changing or leaving the routine cancels its video.
+- It’s saved as the shelf is. Undo doesn’t cover it, but a removed act can be put back for ten
+  seconds, if it still fits.
+- A routine’s link performs it for a friend, who can’t edit it, and changes nothing that they’ve
+  saved. A link that breaks any of these rules is damaged.
 
 ## The rules, and how they’re checked
 
