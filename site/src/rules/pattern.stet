@@ -5,7 +5,8 @@ pub const max_balls = 7
 pub type Balls = Int where 1 <= it <= max_balls
 pub type Highest = Int where lowest_bounce <= it <= max_beats
 
-// A loop has an even number of beats, so that each throw always comes from the same hand.
+// A loop has an even number of beats, so that each throw always comes from the same hand. These are
+// the lengths of a piece's loop. A whole routine is a pattern too, and may be much longer.
 pub const min_length = 4
 pub const max_length = 16
 pub type Length = Int where min_length <= it <= max_length and it % 2 == 0
@@ -27,7 +28,7 @@ pub type Pattern {
   pub readonly highest: Highest,
   pub readonly throws: List<Throw>,
 }
-  claim min_length <= @throws.size <= max_length and @throws.size % 2 == 0
+  claim min_length <= @throws.size and @throws.size % 2 == 0
   // No two balls reach a hand on the same beat.
   claim every a in 0..@throws.size {
     every b in 0..@throws.size {
@@ -51,7 +52,8 @@ pub fn Pattern.of(balls: Balls, highest: Highest, take throws: List<Throw>) -> P
     }
   }
 
-  if Length.of(throws.size) is none or find_collision(throws) is not none { return none }
+  if throws.size < min_length or throws.size % 2 != 0 { return none }
+  if find_collision(throws) is not none { return none }
   if throws.sum(throw => throw.beats) != balls * throws.size { return none }
   for slot, throw in throws {
     if throw.beats > highest or not can_reach(hand_on(slot), throw.beats, throw.key) { return none }
@@ -78,7 +80,7 @@ pub fn find_collision(throws: [Throw]) -> (Int, Int)? {
   none
 }
 
-pub fn Pattern.length(self) -> Length { @throws.size }
+pub fn Pattern.length(self) -> Size { @throws.size }
 
 // The throw on any beat of a performance that has always been going on.
 pub fn Pattern.throw_on(self, beat: Int) -> Throw { @throws[beat.floor_mod(@throws.size)] }

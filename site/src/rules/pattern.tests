@@ -7,6 +7,10 @@ test "well-known patterns are accepted" {
   expect Pattern.of(2, 5, throws_of("501501")) is not none
 }
 
+test "a pattern may be longer than a piece's loop" {
+  expect Pattern.of(3, 5, throws_of("33333333345151515123"))?.length() == 20
+}
+
 test "each broken rule is refused by itself" {
   expect Pattern.of(4, 9, throws_of("543543")) is none  // The average is right, but they collide.
   expect Pattern.of(4, 9, throws_of("531531")) is none

@@ -1,7 +1,7 @@
 // All that makes up a performance, and the short code in which it's saved and shared.
 import ./keyboard { Beats, Key }
 import ./mood { Mood }
-import ./pattern { Balls, Highest, Pattern, Throw }
+import ./pattern { Balls, Highest, Length, Pattern, Throw, max_length }
 import ./tune { ticks_per_beat }
 
 pub table Tempo | label: Str | beats_per_minute: Int {
@@ -14,6 +14,7 @@ pub table Tempo | label: Str | beats_per_minute: Int {
 pub fn Tempo.tick_seconds(self) -> F64 { 60.0 / F64(@beats_per_minute * ticks_per_beat) }
 
 pub data Piece { pattern: Pattern, mood: Mood, tempo: Tempo }
+  where pattern.throws.size <= max_length
 
 // A recording has whole loops, and enough of them to last this long.
 const shortest_recording_seconds = 8
@@ -39,7 +40,7 @@ pub fn Piece.code(self) -> Text {
 // A code may come from anywhere, so this gives none for one that breaks any rule.
 pub fn Piece.from_code(code: Str) -> Piece? {
   [mood, tempo, highest, numbers, keys] = code.split('.').list() else return none
-  if numbers.is_empty() or numbers.size != keys.size { return none }
+  if Length.of(numbers.size) is none or numbers.size != keys.size { return none }
   var throws = List<Throw>()
   for slot, digit in numbers.bytes { throws.push(try read_throw(digit, keys[slot])) }
 

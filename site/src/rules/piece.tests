@@ -38,6 +38,7 @@ test "a damaged code is refused" {
     "sunny.wild.6.5313.hahh",
     "sunny.wild.6.0000.hhhh",
     "sunny.wild.6.53é.hhé",
+    "sunny.wild.6.333333333333333333.hhhhhhhhhhhhhhhhhh",
   )
   expect Piece.from_code(code) is none
 }
