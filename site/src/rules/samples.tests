@@ -1,6 +1,8 @@
-// Patterns for tests.
+// Patterns, pieces and routines for tests.
 import ./keyboard { Key, hand_on, nearest_in_reach }
 import ./pattern { Pattern, Throw }
+import ./piece { Piece }
+import ./routine { Act, Routine }
 
 // Each throw is aimed as near to its key in `keys` as it can reach, or else at the middle.
 pub fn throws_of(numbers: Str, keys: [Key] = []) -> List<Throw> {
@@ -14,4 +16,36 @@ pub fn pattern_of(numbers: Str, keys: [Key] = [], highest: Int = 9) -> Pattern {
   throws = throws_of(numbers, keys: keys)
   Pattern.of(throws.sum(throw => throw.beats) / throws.size, highest, throws)
     else panic("{numbers} can't be juggled")
+}
+
+pub fn piece_of(code: Str) -> Piece { Piece.from_code(code) else panic("{code} isn't a piece") }
+
+// The pieces that the routines in tests are made of, each under a letter. O is the opening piece.
+pub table code_of(letter: Str) -> Str {
+  "A"  => "sunny.lively.5.3333.hjhl"
+  "B"  => "sunny.lively.5.5151.bili"
+  "C"  => "sunny.lively.5.5313.hfgi"
+  "D"  => "wistful.easy.5.5151.CIJI"
+  "E"  => "sunny.lively.5.2352.gkfi"
+  "F"  => "sunny.lively.9.009009.gihigj"
+  "G"  => "sunny.lively.7.7171.hiji"
+  "H"  => "sunny.study.9.7777777777777777.hjhjhjhjhjhjhjhj"
+  "I"  => "spooky.study.9.9595959595959595.hjhjhjhjhjhjhjhj"
+  "O"  => "sunny.lively.7.753163353453.kmeibhfgeijh"
+  else => "no such piece"
+}
+
+// "A2" is two loops of the piece A.
+pub fn act_of(word: Str, id: Str) -> Act {
+  Act { id, name: word[..1], piece: piece_of(code_of(word[..1])), loops: Int(word[1] - '0') }
+}
+
+// Such as "A2 B1". Each act's id is its place.
+pub fn routine_of(words: Str) -> Routine {
+  var routine = Routine()
+  for place, word in words.words().list() {
+    routine.insert(act_of(word, "{place}")) catch refusal { panic("{refusal.explain()}") }
+  }
+
+  routine
 }
