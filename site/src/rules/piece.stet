@@ -13,6 +13,15 @@ pub table Tempo | label: Str | beats_per_minute: Int {
 
 pub fn Tempo.tick_seconds(self) -> F64 { 60.0 / F64(@beats_per_minute * ticks_per_beat) }
 
+// Every tempo's tick lasts a whole number of pulses, so ticks of several tempos add up exactly.
+pub const pulses_per_second = 360
+
+pub fn Tempo.tick_pulses(self) -> Int {
+  claim result * ticks_per_beat * @beats_per_minute == 60 * pulses_per_second
+
+  60 * pulses_per_second / (@beats_per_minute * ticks_per_beat)
+}
+
 pub data Piece { pattern: Pattern, mood: Mood, tempo: Tempo }
   where pattern.throws.size <= max_length
 

@@ -3,6 +3,7 @@ import ./keyboard { Key, hand_on, nearest_in_reach }
 import ./pattern { Pattern, Throw }
 import ./piece { Piece }
 import ./routine { Act, Routine }
+import ./show { Show }
 
 // Each throw is aimed as near to its key in `keys` as it can reach, or else at the middle.
 pub fn throws_of(numbers: Str, keys: [Key] = []) -> List<Throw> {
@@ -49,3 +50,5 @@ pub fn routine_of(words: Str) -> Routine {
 
   routine
 }
+
+pub fn show_of(words: Str) -> Show { Show.of_routine(routine_of(words)) else panic("it has acts") }
