@@ -1,6 +1,7 @@
 // Takes a piece out of the page, as numbers, a link or a sound file.
 import browser
 import widgets/toasts
+import ../rules/show { Show }
 import ../sound/wav { wav_of }
 import ./studio
 
@@ -13,7 +14,8 @@ pub fn copy_link() {
 
 pub fn download_sound() {
   piece = studio.piece
-  Files.download(Files.from_bytes("{piece.file_name()}.wav", "audio/wav", wav_of(piece)))
+  wav = wav_of(Show.of_piece(piece))
+  Files.download(Files.from_bytes("{piece.file_name()}.wav", "audio/wav", wav))
 }
 
 action copy_text(text: Text, what: Text) {
