@@ -59,7 +59,8 @@ h2 {
   background: var(--card);
 }
 
-.workshop {
+.workshop,
+.beside-shelf {
   display: grid;
   gap: 0.9rem;
 }

@@ -5,6 +5,7 @@ import ./sound/speaker { Speaker, WebSpeaker }
 import ./stage/camera { Camera, WebCamera }
 import ./stage/projector { CanvasProjector, Projector }
 import ./state/commands
+import ./state/lineup
 import ./state/player
 import ./state/shelf
 import ./state/studio
@@ -12,6 +13,7 @@ import ./views/guide { Guide }
 import ./views/inspector { Inspector }
 import ./views/keeping { Keeping, Shelf }
 import ./views/mutations { Mutations }
+import ./views/routine { RoutinePanel }
 import ./views/score { Score }
 import ./views/settings { Settings }
 import ./views/stage { Stage }
@@ -35,7 +37,7 @@ claim never uses studio.change_to except [
 view Page() {
   <main
     class="page dark mood-{studio.piece.mood.name}"
-    class.save-failed={shelf.has_failed}
+    class.save-failed={shelf.has_failed or lineup.has_failed}
     on.keydown={commands.press(event)}
   >
     <header class="masthead">
@@ -54,7 +56,10 @@ view Page() {
       <Keeping/>
     </aside>
     <Shelf/>
-    <Typing/>
+    <div class="beside-shelf">
+      <RoutinePanel/>
+      <Typing/>
+    </div>
     <Guide/>
     <tooltips.Tooltips/>
     <toasts.ToastList/>

@@ -1,8 +1,9 @@
 // What the page tests share.
-import test_tabs { BrowserTab, css }
+import test_tabs { BrowserTab, css, open_blank_tab }
 import ./rules/keyboard { Beats, Key }
 import ./rules/mood { Mood }
 import ./rules/piece { Piece }
+import ./rules/samples { code_of }
 import ./rules/tune { notes }
 import ./sound/speaker { Speaker }
 import ./stage/projector { Projector }
@@ -57,3 +58,30 @@ pub fn expect_one_piece_shown(tab: BrowserTab) {
     == pattern.throws.filter(throw => throw.is_locked).map(throw => "{throw.beats}")
   expect tab.texts(css(".note")) == notes(pattern).map(note => mood.letter(note.key))
 }
+
+// Opens the page with some of the sample pieces on the shelf, each named by its letter.
+pub fn open_with_shelf(letters: Str, browser: Str = "tab") -> BrowserTab {
+  tab = open_blank_tab(browser: browser)
+  fill_shelf(tab, letters)
+  tab.visit("/")
+  tab
+}
+
+pub fn fill_shelf(tab: BrowserTab, letters: Str) {
+  pieces = letters.words().list().map(it => "\{\"code\":\"{code_of(it)}\",\"name\":\"{it}\"}")
+  tab.store(:local, "shelf", "\{\"pieces\":[{pieces.join(",")}],\"count\":{pieces.size}}")
+}
+
+// Adds acts such as "A2 B1", which is two loops of A and then one of B.
+pub fn add_acts(tab: BrowserTab, words: Str) {
+  for word in words.words() {
+    tab.click("Add to routine: {word[..1]}")
+    loops = Int(word[1] - '0').with_noun("loop", "loops")
+    tab.click("{loops} of act {tab.count(css(".routine .act"))}")
+  }
+}
+
+pub fn act_names(tab: BrowserTab) -> List<Text> { tab.texts(css(".routine h3")) }
+
+// The routine as its panel writes it out.
+pub fn written(tab: BrowserTab) -> Text { tab.texts(css(".routine .digits")).join(" ") }

@@ -72,6 +72,11 @@ input:hover {
   white-space: nowrap;
 }
 
+.add {
+  grid-column: 1 / -1;
+  justify-self: start;
+}
+
 strong {
   letter-spacing: 0.08em;
 }

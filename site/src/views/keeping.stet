@@ -2,6 +2,7 @@
 import icons { Icon }
 import ../rules/piece { Piece }
 import ../state/filming
+import ../state/lineup
 import ../state/sharing
 import ../state/shelf { Kept }
 import ../state/studio
@@ -86,6 +87,13 @@ view Card(kept: Kept, piece: Piece) {
         </small>
       </span>
       <Sketch pattern={piece.pattern} marked={[]}/>
+    </button>
+    <button
+      class="ghost small add"
+      aria-label="Add to routine: {kept.name}"
+      on.click={lineup.add(kept.name, piece)}
+    >
+      <Icon name={icons.list_plus}/>"Add to routine"
     </button>
   </li>
 }

@@ -1,0 +1,26 @@
+// The parts that a routine is written out with.
+import ../rules/show { Passage, Show }
+
+// Such as "12 beats · 4.2 seconds".
+pub fn length_of(show: Show) -> Text {
+  seconds = show.seconds().to_fixed(1)
+  "{show.pattern.length()} beats · {seconds.strip_suffix(".0") else seconds} seconds"
+}
+
+// The loops of the act at `place`, and then its bridge.
+pub view Passages(show: Show, place: Int) {
+  <p class="passages">
+    for passage in show.passages key passage.start {
+      if passage.act == place { <Throws show={show} passage={passage}/>" " }
+    }
+  </p>
+}
+
+view Throws(show: Show, passage: Passage) {
+  <span class="passage" class.bridge={passage.is_bridge}>
+    if passage.is_bridge { <small>"Bridge "</small> }
+    <span class="digits">
+      for at, throw in show.throws_in(passage) key at { <span>"{throw.beats}"</span> }
+    </span>
+  </span>
+}

@@ -1,0 +1,62 @@
+.routine {
+  display: grid;
+  grid-template-columns: minmax(0, 1fr);
+  gap: 0.5rem;
+  margin-top: 1rem;
+  outline: none;
+}
+
+header {
+  display: flex;
+  flex-wrap: wrap;
+  gap: 0 1rem;
+  align-items: baseline;
+  justify-content: space-between;
+}
+
+.act {
+  --act-color: hsl(var(--hue) 92% 68%);
+
+  display: grid;
+  flex: 1;
+  grid-template-columns: minmax(0, 1fr) auto;
+  gap: 0.25rem 0;
+  align-items: center;
+  min-width: 0;
+}
+
+.act > :global(:nth-child(n + 3)) {
+  grid-column: 1 / -1;
+}
+
+h3 {
+  margin: 0;
+  color: var(--act-color);
+  font: 700 1.1rem var(--font-heading);
+  overflow-wrap: anywhere;
+}
+
+.details,
+.loops {
+  display: flex;
+  flex-wrap: wrap;
+  gap: 3px;
+  align-items: center;
+  justify-content: space-between;
+}
+
+.loops small {
+  margin-right: 0.25rem;
+}
+
+.loops button {
+  width: 2rem;
+  padding-inline: 0;
+  border-radius: 6px;
+}
+
+.loops button[aria-pressed="true"] {
+  background: var(--act-color);
+  color: var(--on-lamp);
+  font-weight: 700;
+}

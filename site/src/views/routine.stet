@@ -1,0 +1,63 @@
+// Where the routine is built, and read.
+import icons { Icon }
+import ../rules/routine { Act, max_acts, max_loops }
+import ../rules/show { Show }
+import ../state/lineup
+import ./passages { Passages, length_of }
+
+pub view RoutinePanel() {
+  <section class="routine" aria-label="Routine" tabindex="-1">
+    <header>
+      <h2>"Your routine"</h2>
+      if lineup.written is some(show) { <span class="muted length">{length_of(show)}</span> }
+    </header>
+    if lineup.has_failed {
+      <p class="danger" role="alert">
+        "Your last changes aren’t saved, so a reload would lose them. "
+        <button class="link" on.click={lineup.save_again()}>"Save again"</button>
+      </p>
+    }
+    if lineup.written is some(show) {
+      <ul class="acts">
+        for act in lineup.routine.acts { <li><Row act={act} show={show}/></li> }
+      </ul>
+    } else {
+      <p class="muted">
+        "Add up to {max_acts} pieces from your shelf, and she’ll work out the throws that join them."
+      </p>
+    }
+  </section>
+}
+
+view Row(act: Act, show: Show) {
+  place = lineup.routine.place_of(act.id) else return
+  label = "act {place + 1}, {act.title()}"
+  <div class="act mood-{act.piece.mood.name}">
+    <h3>{act.title()}</h3>
+    <button
+      class="ghost icon"
+      aria-label="Remove {label}"
+      data-tip="Remove"
+      on.click={lineup.remove(act.id)}
+    >
+      <Icon name={icons.x}/>
+    </button>
+    <div class="details">
+      <small class="muted">"{act.piece.mood.label} · {act.piece.tempo.label}"</small>
+      <div class="loops" role="group" aria-label="Loops of {label}">
+        <small class="muted">"Loops"</small>
+        for loops in 1..=max_loops {
+          <button
+            class="small"
+            aria-label="{loops.with_noun("loop", "loops")} of act {place + 1}"
+            aria-pressed={loops == act.loops}
+            on.click={lineup.set_loops(act.id, loops)}
+          >
+            "{loops}"
+          </button>
+        }
+      </div>
+    </div>
+    <Passages show={show} place={place}/>
+  </div>
+}
