@@ -1,6 +1,8 @@
 // Building a routine from the shelf, and reading it.
 import test_tabs { BrowserTab, css, open_blank_tab, open_tab, wait }
-import ./helpers { DarkProjector, act_names, add_acts, open_with_shelf, written }
+import ./helpers {
+  DarkProjector, act_names, add_acts, fill_shelf, move_act, open_with_shelf, written,
+}
 import ./rules/samples { code_of }
 import ./stage/projector { Projector }
 
@@ -41,6 +43,33 @@ test "an act outlasts a reload, whatever becomes of its card, and Undo leaves it
   tab.type("Name of 3333", "Cascade")
   tab.reload()
   expect act_names(tab) == ["A", "B"] and written(tab) == "3333 34 5151 5151 5151 23"
+}
+
+test "an act is moved by the keys, and the bridges follow" {
+  tab = open_with_shelf("A B C")
+  add_acts(tab, "A1 B1 C1")
+  expect written(tab) == "3333 34 5151 23 5313"
+  move_act(tab, "B", ["up"])
+  expect written(tab) == "5151 23 3333 5313 34" and tab.is_focused("Move B")
+  tab.click("Remove B")
+  tab.reload()
+  expect written(tab) == "5151 23 3333 5313 34" and act_names(tab) == ["B", "A", "C"]
+  move_act(tab, "B", ["down", "down"])
+  expect act_names(tab) == ["A", "C", "B"]
+}
+
+test "on a phone, an act is moved by tapping its handle and then its new place" {
+  tab = open_blank_tab()
+  tab.add_touch_screen()
+  tab.resize(360, 740)
+  fill_shelf(tab, "A B")
+  tab.visit("/")
+  tab.click("Pause")
+  add_acts(tab, "A1 B1")
+  wait(6s)
+  tab.tap("Move B")
+  tab.tap(css(".routine h3", text: "A"))
+  expect written(tab) == "5151 23 3333 34"
 }
 
 test "an act with other balls is refused, and so is a seventh" {
@@ -121,6 +150,15 @@ test "a change that's made just after another tab's goes by the newest routine" 
   expect written(tab) == outcome
   tab.reload()
   expect written(tab) == outcome
+}
+
+test "a move that's made just after another tab's change keeps that change" {
+  tab = open_blank_tab()
+  save_elsewhere(tab, "xA1 yB1")
+  tab.visit("/")
+  save_elsewhere(tab, "zC1 xA1 yB2")
+  move_act(tab, "B", ["up"])
+  expect written(tab) == "5313 34 5151 5151 23 3333"
 }
 
 test "a damaged act doesn't spoil the rest of the routine" {

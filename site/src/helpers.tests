@@ -81,6 +81,13 @@ pub fn add_acts(tab: BrowserTab, words: Str) {
   }
 }
 
+// Lifts an act by its handle, and puts it down after these arrow keys.
+pub fn move_act(tab: BrowserTab, name: Str, arrows: [Str]) {
+  tab.press_in("Move {name}", "space")
+  for arrow in arrows { tab.press(arrow) }
+  tab.press("space")
+}
+
 pub fn act_names(tab: BrowserTab) -> List<Text> { tab.texts(css(".routine h3")) }
 
 // The routine as its panel writes it out.

@@ -2,6 +2,7 @@
 import json { Json }
 import page
 import storage
+import extra/sortable { Move }
 import widgets/toasts
 import ../rules/piece { Piece }
 import ../rules/routine { Act, Loops, Refusal, Routine }
@@ -53,13 +54,24 @@ pub fn add(name: Str, piece: Piece) {
     return refuse("“{act.title()}” can’t be added.", refusal)
   }
 
-  if not @has_failed { toasts.show("Added “{act.title()}” to your routine.", kind: :success) }
+  if not @has_failed {
+    toasts.show("Added “{act.title()}” to your routine.", kind: :success)
+  }
 }
 
 fn refuse(what: Str, refusal: Refusal) { toasts.show("{what} {refusal.explain()}", kind: :error) }
 
 pub fn set_loops(id: Str, loops: Loops) {
   @saved.change(it => it.revise(routine => routine.set_loops(id, loops)))
+}
+
+// The act goes next to the one that she dropped it by, wherever that is by now.
+pub fn move(dropped: Move<Text>) {
+  @saved.change(it => it.revise(routine => {
+    var order = routine.acts.map(act => act.id)
+    dropped.apply(edit order, id => id)
+    if order.find(dropped.id) is some(place) { routine.move(dropped.id, place) }
+  }))
 }
 
 pub action remove(id: Text) {
@@ -74,4 +86,6 @@ pub action remove(id: Text) {
 }
 
 // A slot goes on showing the changes that it couldn't save, and saves them with the next one.
-pub fn save_again() { @saved.change(_ => {}) }
+pub fn save_again() {
+  @saved.change(_ => {})
+}

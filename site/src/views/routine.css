@@ -23,6 +23,7 @@ header {
   gap: 0.25rem 0;
   align-items: center;
   min-width: 0;
+  padding-block: 0 0.35rem;
 }
 
 .act > :global(:nth-child(n + 3)) {

@@ -1,5 +1,6 @@
 // Where the routine is built, and read.
 import icons { Icon }
+import extra/sortable { Sortable }
 import ../rules/routine { Act, max_acts, max_loops }
 import ../rules/show { Show }
 import ../state/lineup
@@ -18,9 +19,17 @@ pub view RoutinePanel() {
       </p>
     }
     if lineup.written is some(show) {
-      <ul class="acts">
-        for act in lineup.routine.acts { <li><Row act={act} show={show}/></li> }
-      </ul>
+      <Sortable
+        class="acts"
+        items={lineup.routine.acts}
+        id={act => act.id}
+        name={act => act.title()}
+        label="Acts"
+        by_handle_only
+        on.move={lineup.move(value)}
+      >
+        view row(act) { <Row act={act} show={show}/> }
+      </Sortable>
     } else {
       <p class="muted">
         "Add up to {max_acts} pieces from your shelf, and she’ll work out the throws that join them."
@@ -32,6 +41,7 @@ pub view RoutinePanel() {
 view Row(act: Act, show: Show) {
   place = lineup.routine.place_of(act.id) else return
   label = "act {place + 1}, {act.title()}"
+
   <div class="act mood-{act.piece.mood.name}">
     <h3>{act.title()}</h3>
     <button
