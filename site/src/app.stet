@@ -7,12 +7,14 @@ import ./stage/projector { CanvasProjector, Projector }
 import ./state/commands
 import ./state/lineup
 import ./state/player
+import ./state/program
 import ./state/shelf
 import ./state/studio
 import ./views/guide { Guide }
 import ./views/inspector { Inspector }
 import ./views/keeping { Keeping, Shelf }
 import ./views/mutations { Mutations }
+import ./views/playbill { Playbill }
 import ./views/routine { RoutinePanel }
 import ./views/score { Score }
 import ./views/settings { Settings }
@@ -47,8 +49,12 @@ view Page() {
     <Toolbar/>
     <div class="show">
       <Stage/>
-      <Score/>
-      <Inspector/>
+      if program.run is some(run) {
+        <Playbill routine={run.routine}/>
+      } else {
+        <Score/>
+        <Inspector/>
+      }
     </div>
     <aside class="workshop">
       <Settings/>

@@ -92,3 +92,26 @@ pub fn act_names(tab: BrowserTab) -> List<Text> { tab.texts(css(".routine h3")) 
 
 // The routine as its panel writes it out.
 pub fn written(tab: BrowserTab) -> Text { tab.texts(css(".routine .digits")).join(" ") }
+
+// The routine as it's written in the score's place, or "" if it isn't on the stage.
+pub fn performed(tab: BrowserTab) -> Text { tab.texts(css(".playbill .digits")).join(" ") }
+
+// The slot of the throw that's marked there.
+pub fn marked_slot(tab: BrowserTab) -> Int {
+  expect tab.count(css("[aria-current=true]")) == 1
+  before = [
+    "li:has(~ li [aria-current=true]) .digits span",
+    ".passage:has(~ .passage [aria-current=true]) .digits span",
+    ".digits span:has(~ [aria-current=true])",
+  ]
+  before.sum(it => tab.count(css(".playbill {it}")))
+}
+
+// Builds a routine such as "A2 B1", and puts it on the stage with the sound on.
+pub fn open_performing(words: Str) -> BrowserTab {
+  tab = open_with_shelf(Set.of(words.words().list().map(word => "{word[..1]}")).keys().join(" "))
+  tab.set_frame_rate(12)
+  add_acts(tab, words)
+  for step in ["Hear the tune", "Perform the routine"] { tab.click(step) }
+  tab
+}

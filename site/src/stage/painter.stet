@@ -1,7 +1,6 @@
 // Paints a frame of the stage, from the back wall to the balls.
 import browser
 import ../rules/keyboard { last_key }
-import ../rules/mood { Mood }
 import ../rules/performance { Flight }
 import ./brush { Pen, fill_glow, fill_oval, fill_shape, stroke_line, write }
 import ./juggler { paint_juggler }
@@ -17,20 +16,20 @@ pub fn paint(pen: Pen, scene: Scene) {
   paint_room(pen, lighting(scene.mood))
   paint_bunting(pen, scene)
   paint_juggler(pen, scene)
-  paint_keyboard(pen, scene.mood, scene.echoes())
-  for echo in scene.echoes() { paint_echo(pen, scene.mood, echo) }
+  paint_keyboard(pen, scene.echoes())
+  for echo in scene.echoes() { paint_echo(pen, echo) }
   for ball, flight in scene.flights { paint_trail(pen, scene, ball, flight) }
   for ball, flight in scene.flights { paint_ball(pen, scene, ball, flight) }
 }
 
-fn paint_keyboard(pen: Pen, mood: Mood, echoes: [Echo]) {
+fn paint_keyboard(pen: Pen, echoes: [Echo]) {
   (left, right) = (-0.62, F64(last_key) + 0.62)
   frame = [(left, -0.07), (right, -0.07), (right, 1.16), (left, 1.16)]
   fill_shape(pen, frame.map(((across, depth)) => on_keyboard(across, depth)), "#0c0910")
   for key in piano_keys() {
     paint_key(pen, key)
     for echo in echoes {
-      if piano_key(mood, echo.key) != key { continue }
+      if piano_key(echo.mood, echo.key) != key { continue }
       fill_shape(pen, key.corners(), ball_color(echo.ball, alpha: 1.0 - echo.age * echo.age))
     }
   }
@@ -45,13 +44,13 @@ fn paint_key(pen: Pen, key: PianoKey) {
 }
 
 // A struck key gives off light, and its note's name floats up.
-fn paint_echo(pen: Pen, mood: Mood, echo: Echo) {
-  target = piano_key(mood, echo.key).target()
+fn paint_echo(pen: Pen, echo: Echo) {
+  target = piano_key(echo.mood, echo.key).target()
   fading = 1.0 - echo.age
   light = ball_color(echo.ball, alpha: 0.5 * fading * fading)
   fill_glow(pen, target.moved(0.0, -20.0), 80.0, 100.0, light)
   name = target.moved(0.0, -58.0 - 46.0 * echo.age.sqrt())
-  write(pen, mood.letter(echo.key), name, 19, ball_color(echo.ball, lightness: 80, alpha: fading))
+  write(pen, echo.mood.letter(echo.key), name, 19, ball_color(echo.ball, lightness: 80, alpha: fading))
 }
 
 const trail_pieces = 16

@@ -5,14 +5,24 @@ import ../rules/performance { Flight }
 import ./layout { Point }
 import ./motion { ball_at, in_beats }
 
-pub data Scene { mood: Mood, numbers: List<Beats>, flights: List<Flight>, time: F64, gravity: F64 }
+pub data Scene {
+  mood: Mood,
+  numbers: List<Beats>,
+  lit_flag: Int,
+  flights: List<Flight>,
+  // Each ball heads for its key as that's tuned when it strikes, which may be in another act.
+  strike_moods: List<Mood>,
+  time: F64,
+  gravity: F64,
+}
 
 pub fn Scene.ball(self, flight: Flight, beats_ago: F64 = 0.0) -> Point {
-  ball_at(flight, max(@time - beats_ago, F64(flight.thrown)), @mood, @gravity)
+  mood = @strike_moods[@flights.find(flight) else panic("that ball isn't in the scene")]
+  ball_at(flight, max(@time - beats_ago, F64(flight.thrown)), mood, @gravity)
 }
 
 // What's left of a strike. Its age goes from 0 to 1 as the ball comes back up.
-pub data Echo { ball: Int, key: Key, age: F64 }
+pub data Echo { ball: Int, mood: Mood, key: Key, age: F64 }
 
 const echo_beats = 2.0
 
@@ -21,7 +31,7 @@ pub fn Scene.echoes(self) -> List<Echo> {
   for ball, flight in @flights {
     tick = flight.strike_tick() else continue
     age = (@time - in_beats(tick)) / echo_beats
-    if 0.0 <= age < 1.0 { found.push(Echo { ball, key: flight.key, age }) }
+    if 0.0 <= age < 1.0 { found.push(Echo { ball, mood: @strike_moods[ball], key: flight.key, age }) }
   }
 
   found

@@ -61,8 +61,7 @@ pub fn paint_bunting(pen: Pen, scene: Scene) {
   stroke_line(pen, string, 1.5, hsl(lamp, 40, 70, alpha: 0.5))
   for slot, number in numbers {
     x = middle + (F64(slot) - F64(numbers.size - 1) / 2.0) * 41.0
-    since_throw = (scene.time - F64(slot)).floor_mod(F64(numbers.size))
-    is_lit = since_throw < 1.0
+    is_lit = slot == scene.lit_flag
     top = on_string(x).y
     flag = [
       on_string(x - 18.0),

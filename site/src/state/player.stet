@@ -1,34 +1,42 @@
 // Keeps the performance moving in time.
 import widgets/toasts
 import ../rules/performance { Performance }
-import ../rules/piece { Piece }
 import ../rules/tune { ticks_in_loop, ticks_per_beat }
 import ../sound/speaker { Speaker }
 import ../stage/layout { mix }
 import ../stage/motion { gravity_for }
 import ../stage/scene { Scene }
-import ./studio
+import ./program
 
 pub var is_playing = not Window.matches_media("(prefers-reduced-motion: reduce)")
 pub var has_sound = false
-var performance = Performance(studio.pattern, 0)
+var performance = Performance(program.show.pattern, 0)
 
 // The stage and the score are of one pattern.
-tested claim @performance.pattern == studio.pattern
+tested claim @performance.pattern == program.show.pattern
 
-// How far it is from the performance's tick to the next, from 0 to 1.
+// How far it is from the performance's tick to the next, from 0 to 1. It's 1 only just after a cut
+// to the top, when that tick has come but has yet to be played.
 var part_of_tick = 0.0
-var gravity = gravity_for(studio.pattern.highest)
+var gravity = gravity_for(program.show.pattern.highest)
 
-pub live tick = @performance.tick
+pub live tick = @performance.tick + Int(@part_of_tick >= 1.0)
 
 // In beats.
 pub live time = (F64(@performance.tick) + @part_of_tick) / F64(ticks_per_beat)
 
+live passage = program.show.passage_on(@tick)
+
+live strike_moods = @performance.flights.map(flight => {
+  program.show.passage_on(flight.strike_tick() else @tick).mood
+})
+
 pub live scene = Scene {
-  mood: studio.piece.mood,
-  numbers: studio.pattern.throws.map(throw => throw.beats),
+  mood: @passage.mood,
+  numbers: program.show.throws_in(@passage).map(throw => throw.beats),
+  lit_flag: program.show.slot_on(@tick) - @passage.start,
   flights: @performance.flights,
+  strike_moods: @strike_moods,
   time: @time,
   gravity: @gravity,
 }
@@ -45,13 +53,20 @@ pub fn play_aloud() {
   if not @has_sound { toasts.show("This browser can’t make sound.", kind: :error) }
 }
 
-// While the show goes on, the juggler works her own way into a new pattern. She can't do that if
-// she's paused, has the wrong number of balls, or would miss a locked throw.
-task join_pattern {
-  restart on studio.pattern
+var was_routine_on = false
 
-  pattern = studio.pattern
-  if @performance.can_work_into(pattern) and (@is_playing or @performance.follows(pattern)) {
+// While the show goes on, the juggler works her own way into a new pattern. She can't do that if
+// she's paused, has the wrong number of balls, or would miss a locked throw. She always cuts to a
+// routine and back from one, so that it has no throw that isn't written.
+task join_pattern {
+  restart on program.show.pattern, program.run
+
+  pattern = program.show.pattern
+  is_routine_on = program.run is not none
+  if replace(edit @was_routine_on, is_routine_on) or is_routine_on {
+    rewind()
+    @part_of_tick = 1.0
+  } else if @performance.can_work_into(pattern) and (@is_playing or @performance.follows(pattern)) {
     @performance.work_into(pattern)
   } else {
     cut_to(@performance.tick)
@@ -60,13 +75,13 @@ task join_pattern {
 
 // Goes to just before the start of the loop, so that its first note is still to come.
 pub fn rewind() {
-  cut_to(ticks_in_loop(studio.pattern) - 1)
+  cut_to(ticks_in_loop(program.show.pattern) - 1)
   @part_of_tick = 0.0
 }
 
 fn cut_to(tick: Int) {
-  @performance = Performance(studio.pattern, tick)
-  @gravity = gravity_for(studio.pattern.highest)
+  @performance = Performance(program.show.pattern, tick)
+  @gravity = gravity_for(program.show.pattern.highest)
 }
 
 // A hidden tab gets no frames. The show waits for it, and doesn't rush to catch up.
@@ -84,31 +99,36 @@ task perform {
 }
 
 fn advance(seconds: F64, now: F64) {
-  Piece { pattern, tempo, .. } = studio.piece
-  @gravity = mix(@gravity, gravity_for(pattern.highest), seconds * 2.0)
-  @part_of_tick += seconds / tempo.tick_seconds()
+  @gravity = mix(@gravity, gravity_for(program.show.pattern.highest), seconds * 2.0)
+  @part_of_tick += seconds / tick_seconds()
   while @part_of_tick >= 1.0 {
-    @part_of_tick -= 1.0
-    play_tick(now - @part_of_tick * tempo.tick_seconds())
+    (overshoot, ended_tick) = (@part_of_tick - 1.0, tick_seconds())
+    play_tick(now - overshoot * ended_tick)
+
+    // The new tick may be the first of another tempo.
+    @part_of_tick = overshoot * (ended_tick / tick_seconds())
   }
 }
 
+fn tick_seconds() -> F64 { program.show.passage_on(@performance.tick).tempo.tick_seconds() }
+
 // `moment` is when the tick fell, in seconds on the clock of the frames.
 pub fn play_tick(moment: F64) {
-  // A note sounds only when a ball hits a key. It's that key's note, in the piece's mood.
+  // A note sounds only when a ball hits a key. It's that key's note, in the mood that's in force as
+  // it strikes.
   claim before Speaker.play(_, key, beats, _) {
     last Performance.step returned some(ball) and ball.key == key and ball.beats == beats
   }
 
   claim before Speaker.play(mood, _, _, at) {
-    mood == old studio.piece.mood and identical(at, moment)
+    mood == (old program.show).passage_on(old @performance.tick + 1).mood and identical(at, moment)
   }
 
   // Each strike sounds exactly once, unless the page is muted, and then none does.
   claim Performance.step.calls.size == 1
   claim Speaker.play.calls.size == Int(old @has_sound and Performance.step returned some(_))
 
-  (mood, is_aloud) = (studio.piece.mood, @has_sound)
+  (mood, is_aloud) = (program.show.passage_on(@performance.tick + 1).mood, @has_sound)
   struck = @performance.step() else return
   if is_aloud { Speaker.play(mood, struck.key, struck.beats, moment) }
 }

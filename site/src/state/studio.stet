@@ -11,6 +11,7 @@ import ../rules/mood { Mood }
 import ../rules/notation { read_pattern }
 import ../rules/pattern { Swap, keeps_locks }
 import ../rules/piece { Piece, Tempo, opening }
+import ./program
 import ./shelf
 
 pub var piece = linked_piece() else draft() else opening()
@@ -57,7 +58,10 @@ task arrive {
 }
 
 // Puts another piece on the stage, with its own locks in place of this one's.
-pub fn open(take other: Piece) { change_to(other) }
+pub fn open(take other: Piece) {
+  program.back_to_piece()
+  change_to(other)
+}
 
 // Changes the piece around its locks. Each caller has to prove that it does.
 fn revise(take next: Piece) {
@@ -94,6 +98,7 @@ fn shelve_own() {
 }
 
 fn settle_change() {
+  program.back_to_piece()
   if @selected is some(slot) and slot >= @pattern.length() { @selected = none }
   save_draft(:session)
   save_draft(:local)

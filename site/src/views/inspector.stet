@@ -7,7 +7,7 @@ import ../rules/piece { Piece }
 import ../state/studio
 
 pub view Inspector() {
-  <section class="inspector" aria-label="Throw" tabindex="-1">
+  <section id="inspector" class="inspector" aria-label="Throw" tabindex="-1">
     if studio.selection is some((slot, throw)) {
       <div class="heading">
         <p class="story" role="status">

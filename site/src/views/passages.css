@@ -30,3 +30,8 @@
   color: var(--muted-foreground);
   font-style: italic;
 }
+
+[aria-current="true"] {
+  background: hsl(var(--hue) 92% 68%);
+  color: var(--on-lamp);
+}

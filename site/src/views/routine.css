@@ -14,6 +14,13 @@ header {
   justify-content: space-between;
 }
 
+.go {
+  border: 1px solid var(--lamp);
+  background: var(--lamp-faint);
+  color: var(--lamp);
+  font-weight: 700;
+}
+
 .act {
   --act-color: hsl(var(--hue) 92% 68%);
 

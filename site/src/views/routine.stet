@@ -4,6 +4,7 @@ import extra/sortable { Sortable }
 import ../rules/routine { Act, max_acts, max_loops }
 import ../rules/show { Show }
 import ../state/lineup
+import ../state/program
 import ./passages { Passages, length_of }
 
 pub view RoutinePanel() {
@@ -19,6 +20,7 @@ pub view RoutinePanel() {
       </p>
     }
     if lineup.written is some(show) {
+      <button class="go" on.click={perform()}><Icon name={icons.play}/>"Perform the routine"</button>
       <Sortable
         class="acts"
         items={lineup.routine.acts}
@@ -36,6 +38,12 @@ pub view RoutinePanel() {
       </p>
     }
   </section>
+}
+
+fn perform() {
+  program.perform_routine()
+  Window.focus("playbill")
+  Window.scroll_into_view("stage")
 }
 
 view Row(act: Act, show: Show) {

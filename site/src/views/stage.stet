@@ -7,10 +7,11 @@ import ../stage/motion { ball_at, gravity_for }
 import ../stage/projector { Projector }
 import ../state/filming
 import ../state/player
+import ../state/program
 import ../state/studio
 
 pub view Stage() {
-  live balls = studio.pattern.balls.with_noun("ball", "balls")
+  live balls = program.show.pattern.balls.with_noun("ball", "balls")
 
   task repaint {
     restart on player.scene
