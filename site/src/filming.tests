@@ -1,6 +1,7 @@
 import test_tabs { BrowserTab, css, open_tab, wait }
-import ./helpers { DarkProjector, QuietSpeaker, heard, piece_in }
+import ./helpers { DarkProjector, QuietSpeaker, heard, open_performing, piece_in }
 import ./rules/piece { Tempo }
+import ./rules/show { Show }
 import ./rules/tune { notes }
 import ./sound/speaker { Speaker }
 import ./stage/camera { Camera }
@@ -57,7 +58,8 @@ test "every note of every loop has time to be heard before the filming stops" {
 
   piece = piece_in(tab)
   tune = notes(piece.pattern).map(note => piece.mood.note_name(note.key))
-  expect recorded == List.filled(piece.loops_in_recording(), tune).flat_map(it => it)
+  expect recorded
+    == List.filled(Show.of_piece(piece).rounds_in_recording(), tune).flat_map(it => it)
 }
 
 test "asking twice makes one video" {
@@ -109,4 +111,41 @@ test "the page says if the browser can't record, or loses the film" {
   tab.click("Record a video")
   wait(12s)
   expect tab.is_visible("The video couldn’t be saved. Please try again.")
+}
+
+test "a routine's video has whole rounds from its top" {
+  tab = open_performing("A1 D1")
+  wait(1s)
+  first = heard().size
+  tab.click("Record a video")
+
+  // A tick of the closing bridge and two rounds take 8.6 seconds.
+  wait(8500ms)
+  expect heard()[first..].join(" ") + " " == "G5 C5 E5 C5 G5 F4 E♭5 E♭4 E♭5 ".repeat(2)
+  expect saved_names().is_empty()
+  wait(300ms)
+  expect saved_names() == ["jugglers-piano-routine"]
+}
+
+test "changing, restarting or leaving the routine cancels its video" {
+  tab = open_performing("A1 D1")
+  tab.click("Record a video")
+  wait(1s)
+  step = each("2 loops of act 2", "Perform the routine", "Back to my piece", "Regrow", "Pause")
+  tab.click(step)
+  expect tab.is_visible("The show was interrupted, so the video wasn’t saved.")
+  expect Camera.discard.calls.size == 1 and saved_names().is_empty()
+}
+
+test "her piece's video goes on while the routine is changed, but not once that's performed" {
+  tab = open_performing("A1")
+  for step in ["Perform A", "Record a video", "2 loops of act 1", "1 loop of act 1"] {
+    tab.click(step)
+  }
+
+  expect tab.is_visible("Recording")
+
+  // This routine is just her piece, but the cut would be in the film.
+  tab.click("Perform the routine")
+  expect not tab.is_visible("Recording") and Camera.discard.calls.size == 1
 }

@@ -1,5 +1,5 @@
 import test_tabs { css, open_blank_tab, open_tab }
-import ./helpers { DarkProjector, numbers }
+import ./helpers { DarkProjector, add_acts, numbers, open_with_shelf }
 import ./stage/projector { Projector }
 
 with test_tabs, Projector = DarkProjector {}
@@ -91,4 +91,18 @@ test "the sound that's downloaded is that of the piece on the stage" {
 
   // Three loops take eight seconds at this tempo, and the last note rings for two more.
   expect file.body.starts_with("RIFF") and file.body.size == 44 + 10 * 44100 * 4
+}
+
+test "the pattern and the sound are the routine's, just while it's on the stage" {
+  tab = open_with_shelf("A B")
+  add_acts(tab, "A2 B2")
+  for step in ["Perform the routine", "Copy the pattern", "Download the sound"] { tab.click(step) }
+  expect tab.copied() == "3333 3333 34 5151 5151 23"
+  for step in ["Back to my piece", "Copy the pattern", "Download the sound"] { tab.click(step) }
+  expect tab.copied() == "753163353453"
+  [routine, piece] = tab.downloads() else panic("there should be two files")
+  expect piece.name == "jugglers-piano-753163353453-sunny.wav"
+
+  // Two rounds of six seconds, and two more for the last note.
+  expect routine.name == "jugglers-piano-routine.wav" and routine.body.size == 44 + 14 * 44100 * 4
 }

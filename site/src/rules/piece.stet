@@ -25,13 +25,6 @@ pub fn Tempo.tick_pulses(self) -> Int {
 pub data Piece { pattern: Pattern, mood: Mood, tempo: Tempo }
   where pattern.throws.size <= max_length
 
-// A recording has whole loops, and enough of them to last this long.
-const shortest_recording_seconds = 8
-
-pub fn Piece.loops_in_recording(self) -> Int {
-  (shortest_recording_seconds * @tempo.beats_per_minute).ceil_div(60 * @pattern.length())
-}
-
 pub fn Piece.file_name(self) -> Text { "jugglers-piano-{@pattern.numbers()}-{@mood.name}" }
 
 // What a first visit opens on.

@@ -1,13 +1,13 @@
-// Makes a video of the piece, by performing it from the top in front of the camera.
+// Makes a video of the piece or the routine, by performing it from the top in front of the camera.
 import widgets/toasts
-import ../rules/piece { Piece }
+import ../rules/show { Show }
 import ../rules/tune { ticks_in_loop }
 import ../stage/camera { Camera }
 import ./player
-import ./studio
+import ./program { Run }
 
-// The piece that's being filmed, and the ticks between which that's done.
-data Shot { piece: Piece, first_tick: Int, last_tick: Int }
+// What's being filmed, and the ticks between which that's done.
+data Shot { show: Show, run: Run?, first_tick: Int, last_tick: Int }
 
 var shot: Shot? = none
 
@@ -16,9 +16,10 @@ pub live percent_done =
 
 live is_over = @shot is some(it) and player.tick >= it.last_tick
 
-// A film that went on through any of these wouldn't show the piece that it's named for.
-live is_spoiled =
-  @shot is some(it) and (it.piece != studio.piece or not player.is_playing or not player.has_sound)
+// A film that went on through any of these wouldn't show what it's named for.
+live is_spoiled = @shot is some(it) and (
+  it.show != program.show or it.run != program.run or not player.is_playing or not player.has_sound
+)
 
 pub action film() {
   skip if running
@@ -32,14 +33,14 @@ pub action film() {
     return
   }
 
-  // The show was rewound to a tick before its first loop, and the last loop is filmed to its end.
-  piece = studio.piece
-  ticks = 1 + piece.loops_in_recording() * ticks_in_loop(piece.pattern)
-  @shot = Shot { piece, first_tick: player.tick, last_tick: player.tick + ticks }
+  // The show was rewound to a tick before its first round, and the last is filmed to its end.
+  (show, name) = (program.show, program.file_name)
+  ticks = 1 + show.rounds_in_recording() * ticks_in_loop(show.pattern)
+  @shot = Shot { show, run: program.run, first_tick: player.tick, last_tick: player.tick + ticks }
   await until @is_over or @is_spoiled
   if @is_spoiled { return interrupt() }
   @shot = none
-  if await Camera.save(piece.file_name()) is not :saved {
+  if await Camera.save(name) is not :saved {
     toasts.show("The video couldn’t be saved. Please try again.", kind: :error)
   }
 }

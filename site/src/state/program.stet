@@ -15,6 +15,9 @@ live routine_show = if @is_routine_on { lineup.written } else { none }
 pub live run = @routine_show.map(_ => Run { routine: lineup.routine, cue: @cues })
 pub live show = @routine_show else Show.of_piece(studio.piece)
 
+// What its recordings are called. A routine has too many throws to be named for them.
+pub live file_name = if @run is none { studio.piece.file_name() } else { "jugglers-piano-routine" }
+
 pub fn perform_routine() {
   @is_routine_on = true
   @cues += 1

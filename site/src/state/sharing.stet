@@ -1,11 +1,11 @@
-// Takes a piece out of the page, as numbers, a link or a sound file.
+// Takes what's on the stage out of the page, as numbers, a link or a sound file.
 import browser
 import widgets/toasts
-import ../rules/show { Show }
 import ../sound/wav { wav_of }
+import ./program
 import ./studio
 
-pub fn copy_numbers() { copy_text(studio.pattern.numbers(), "the pattern") }
+pub fn copy_numbers() { copy_text(program.show.numbers(), "the pattern") }
 
 pub fn copy_link() {
   here = window.location.origin + window.location.pathname
@@ -13,9 +13,7 @@ pub fn copy_link() {
 }
 
 pub fn download_sound() {
-  piece = studio.piece
-  wav = wav_of(Show.of_piece(piece))
-  Files.download(Files.from_bytes("{piece.file_name()}.wav", "audio/wav", wav))
+  Files.download(Files.from_bytes("{program.file_name}.wav", "audio/wav", wav_of(program.show)))
 }
 
 action copy_text(text: Text, what: Text) {
