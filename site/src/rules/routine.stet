@@ -1,4 +1,5 @@
-// Kept pieces, chained one after another.
+// Kept pieces, chained one after another, and the code in which they're shared.
+import codec
 import ./pattern { Balls }
 import ./piece { Piece }
 
@@ -85,4 +86,32 @@ pub fn Routine.set_loops(edit self, id: Str, loops: Loops) {
   }
 
   if @place_of(id) is some(place) { @acts[place].loops = loops }
+}
+
+// Such as "2.RmluYWxl.sunny.lively.5.5313.hEgi", with a "~" between acts. Each has its loops, its
+// name in base64 and its piece's code, so nothing in it has to be escaped in a link.
+pub fn Routine.code(self) -> Text {
+  @acts.map(act => "{act.loops}.{codec.base64_url(act.name)}.{act.piece.code()}").join("~")
+}
+
+// A code may come from anywhere, so this gives none for one that has no act or breaks any rule.
+pub fn Routine.from_code(code: Str) -> Routine? {
+  var routine = Routine()
+  for part in code.split('~') {
+    routine.insert(try read_act(part, "{routine.acts.size}")) catch _ { return none }
+  }
+
+  routine
+}
+
+fn read_act(code: Str, id: Str) -> Act? {
+  (loops, some(rest)) = code.cut('.') else return none
+  (name, some(piece)) = rest.cut('.') else return none
+  name_bytes = try codec.from_base64_exact(name, codec.base64_url_safe)
+  Act {
+    id,
+    name: try name_bytes.utf8(),
+    piece: try Piece.from_code(piece),
+    loops: try Loops.of(try loops.to_int()),
+  }
 }

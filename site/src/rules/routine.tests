@@ -41,3 +41,41 @@ test "an act with a blank name is untitled" {
   expect ["", " ", "Finale"].map(name => Act { ..act_of("A1", "0"), name }.title())
     == ["Untitled", "Untitled", "Finale"]
 }
+
+test "a code gives each act's loops, name and piece" {
+  code = "1.QQ.sunny.lively.5.3333.hjhl~4.RA.wistful.easy.5.5151.CIJI"
+  expect routine_of("A1 D4").code() == code and Routine.from_code(code) == routine_of("A1 D4")
+}
+
+test "any names are read back from a code, which needs no escaping" (name: Text, loops: Loops) {
+  var routine = routine_of("A1 B2 C3 D4")
+  for id, it in [name, "“é” & 🤹 ~.#+%?/"] {
+    routine.insert(Act { ..act_of("F1", "{4 + id}"), name: it, loops })
+  }
+
+  code = routine.code()
+  expect Routine.from_code(code) == routine
+  expect code.bytes.all(it => it is 'a'..='z' | 'A'..='Z' | '0'..='9' | '.' | '~' | '-' | '_')
+}
+
+test "a code that breaks any rule is refused" {
+  a = "2.QQ.sunny.lively.5.3333.hjhl"
+  expect Routine.from_code(List.filled(6, a).join("~")) is not none
+  code = each(
+    "",
+    "~",
+    "{a}~",
+    List.filled(7, a).join("~"),
+    "5{a[1..]}",
+    "0{a[1..]}",
+    "{a}~2.Rw.sunny.lively.7.7171.hiji",
+    "{a}~2.QQ.sunny.lively.5.5331.hjhl",
+    "{a}~2.QQ.sunny.lively.5.3333.ajhl",
+    "2.QQ.sunny.lively.5.333333333333333333.hhhhhhhhhhhhhhhhhh",
+    "2._w.sunny.lively.5.3333.hjhl",
+    "2.Q!.sunny.lively.5.3333.hjhl",
+    "2.sunny.lively.5.3333.hjhl",
+    a[..a.size - 1],
+  )
+  expect Routine.from_code(code) is none
+}

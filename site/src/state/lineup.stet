@@ -1,6 +1,8 @@
-// Her routine, which is kept in this browser, and each way to change it.
+// Her routine, which is kept in this browser, and each way to change it. While a link is open, a
+// friend's routine stands in front of it.
 import json { Json }
 import page
+import router
 import storage
 import extra/sortable { Move }
 import widgets/toasts
@@ -45,8 +47,29 @@ fn SavedRoutine.revise<R, E>(edit self, change: pure fn(edit Routine) -> R fails
 live saved = storage.slot("routine", SavedRoutine {})
 
 pub live has_failed = @saved.has_failed
-pub live routine = @saved.value.read()
+
+// A friend's routine is only ever in the address, so it's gone once she leaves it.
+var linked = Routine.from_code(linked_code() else "")
+
+pub live is_linked = @linked is not none
+pub live routine = @linked else @saved.value.read()
 pub live written = Show.of_routine(@routine)
+
+// A link to a piece is just that, whatever else is in it.
+fn linked_code() -> Text? {
+  if router.query("piece") is none { router.query("routine") } else { none }
+}
+
+task arrive {
+  if linked_code() is not none and not @is_linked {
+    toasts.show("That link is damaged, so its routine couldn’t be opened.", kind: :error)
+    router.replace("/")
+  }
+}
+
+pub fn close_link() {
+  if @linked.take() is not none { router.replace("/") }
+}
 
 pub fn add(name: Str, piece: Piece) {
   act = Act { id: page.uuid(), name, piece }

@@ -4,7 +4,7 @@ import ../rules/show { Show }
 import ./lineup
 import ./studio
 
-var is_routine_on = false
+var is_routine_on = lineup.is_linked
 var cues = 0
 
 // A routine's time on the stage. Changing the routine, or asking for it again, begins another.
@@ -26,7 +26,10 @@ pub fn perform_routine() {
   if studio.selected is some(slot) { studio.toggle_selected(slot) }
 }
 
-pub fn back_to_piece() { @is_routine_on = false }
+pub fn back_to_piece() {
+  @is_routine_on = false
+  lineup.close_link()
+}
 
 // This tab or another has emptied the routine, and a new act mustn't bring it back on.
 task leave_empty_routine {

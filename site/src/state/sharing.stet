@@ -9,7 +9,11 @@ pub fn copy_numbers() { copy_text(program.show.numbers(), "the pattern") }
 
 pub fn copy_link() {
   here = window.location.origin + window.location.pathname
-  copy_text("{here}?piece={studio.piece.code()}", "a link to this piece")
+  if program.run is some(run) {
+    copy_text("{here}?routine={run.routine.code()}", "a link to this routine")
+  } else {
+    copy_text("{here}?piece={studio.piece.code()}", "a link to this piece")
+  }
 }
 
 pub fn download_sound() {

@@ -91,6 +91,7 @@ view Card(kept: Kept, piece: Piece) {
     <button
       class="ghost small add"
       aria-label="Add to routine: {kept.name}"
+      disabled={lineup.is_linked}
       on.click={lineup.add(kept.name, piece)}
     >
       <Icon name={icons.list_plus}/>"Add to routine"

@@ -1,6 +1,7 @@
 // The routine written out in the score's place, with the present throw marked.
 import icons { Icon }
 import ../rules/routine { Routine }
+import ../state/lineup
 import ../state/player
 import ../state/program
 import ./passages { Passages, length_of }
@@ -19,7 +20,10 @@ pub view Playbill(routine: Routine) {
     </ol>
   </section>
   <div class="caption">
-    <p class="muted">{length_of(program.show)}</p>
+    <p class="muted">
+      if lineup.is_linked { "A shared routine · " }
+      {length_of(program.show)}
+    </p>
     <button class="small" on.click={leave()}><Icon name={icons.arrow_left}/>"Back to my piece"</button>
   </div>
 }

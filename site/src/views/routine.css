@@ -21,9 +21,13 @@ header {
   font-weight: 700;
 }
 
-.act {
-  --act-color: hsl(var(--hue) 92% 68%);
+.linked {
+  margin: 0;
+  padding: 0;
+  list-style: none;
+}
 
+.act {
   display: grid;
   flex: 1;
   grid-template-columns: minmax(0, 1fr) auto;
@@ -39,7 +43,7 @@ header {
 
 h3 {
   margin: 0;
-  color: var(--act-color);
+  color: hsl(var(--hue) 92% 68%);
   font: 700 1.1rem var(--font-heading);
   overflow-wrap: anywhere;
 }
@@ -64,7 +68,7 @@ h3 {
 }
 
 .loops button[aria-pressed="true"] {
-  background: var(--act-color);
+  background: hsl(var(--hue) 92% 68%);
   color: var(--on-lamp);
   font-weight: 700;
 }

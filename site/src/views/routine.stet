@@ -10,7 +10,7 @@ import ./passages { Passages, length_of }
 pub view RoutinePanel() {
   <section class="routine" aria-label="Routine" tabindex="-1">
     <header>
-      <h2>"Your routine"</h2>
+      <h2>if lineup.is_linked { "A shared routine" } else { "Your routine" }</h2>
       if lineup.written is some(show) { <span class="muted length">{length_of(show)}</span> }
     </header>
     if lineup.has_failed {
@@ -21,17 +21,7 @@ pub view RoutinePanel() {
     }
     if lineup.written is some(show) {
       <button class="go" on.click={perform()}><Icon name={icons.play}/>"Perform the routine"</button>
-      <Sortable
-        class="acts"
-        items={lineup.routine.acts}
-        id={act => act.id}
-        name={act => act.title()}
-        label="Acts"
-        by_handle_only
-        on.move={lineup.move(value)}
-      >
-        view row(act) { <Row act={act} show={show}/> }
-      </Sortable>
+      if lineup.is_linked { <LinkedActs show={show}/> } else { <OwnActs show={show}/> }
     } else {
       <p class="muted">
         "Add up to {max_acts} pieces from your shelf, and she’ll work out the throws that join them."
@@ -44,6 +34,31 @@ fn perform() {
   program.perform_routine()
   Window.focus("playbill")
   Window.scroll_into_view("stage")
+}
+
+view LinkedActs(show: Show) {
+  <ol class="linked">
+    for place, act in lineup.routine.acts {
+      <li class="mood-{act.piece.mood.name}">
+        <h3>{act.title()}</h3>
+        <Passages show={show} place={place}/>
+      </li>
+    }
+  </ol>
+  <p class="muted">"It can’t be edited. Your own routine comes back with your piece."</p>
+}
+
+view OwnActs(show: Show) {
+  <Sortable
+    items={lineup.routine.acts}
+    id={act => act.id}
+    name={act => act.title()}
+    label="Acts"
+    by_handle_only
+    on.move={lineup.move(value)}
+  >
+    view row(act) { <Row act={act} show={show}/> }
+  </Sortable>
 }
 
 view Row(act: Act, show: Show) {
