@@ -95,4 +95,17 @@ h2 {
   :root {
     scroll-padding-top: 58vw;
   }
+
+  /* The written routine stays with it, and mustn't hide the control that has the focus. */
+  .routine-on :is(button, input) {
+    scroll-margin-top: 4.5rem;
+  }
+}
+
+/* A phone on its side needs room under the stage for the written routine. */
+@media (max-height: 30rem) {
+  .routine-on canvas#stage {
+    max-height: calc(100vh - 5.5rem);
+    object-fit: contain;
+  }
 }

@@ -40,6 +40,7 @@ view Page() {
   <main
     class="page dark mood-{studio.piece.mood.name}"
     class.save-failed={shelf.has_failed or lineup.has_failed}
+    class.routine-on={program.run is not none}
     on.keydown={commands.press(event)}
   >
     <header class="masthead">

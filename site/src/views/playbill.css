@@ -36,3 +36,48 @@ strong {
   padding: 0.5rem 1rem;
   border-top: 1px solid var(--border);
 }
+
+/* On a phone it's one line, on which an act's name stays in sight for as long as its throws do. */
+@media (max-width: 40rem), (max-height: 30rem) {
+  .playbill {
+    --passages-wrap: nowrap;
+
+    height: auto;
+    padding: 0.25rem 0;
+    background: var(--card);
+  }
+
+  ol {
+    flex-wrap: nowrap;
+    width: max-content;
+    padding-inline: 0.75rem;
+  }
+
+  strong {
+    position: sticky;
+    left: 0.75rem;
+    display: block;
+    width: fit-content;
+    max-width: 14rem;
+    overflow: hidden;
+    text-overflow: ellipsis;
+    white-space: nowrap;
+  }
+}
+
+/* There it stays under the stage, which style.css keeps in sight. */
+@media (max-width: 40rem) and (min-height: 36rem) {
+  .playbill {
+    position: sticky;
+    top: 56.25vw;
+    z-index: 1;
+    margin-inline: -0.75rem;
+    border-bottom: 1px solid var(--border);
+  }
+
+  .caption {
+    padding-inline: 0;
+    border-top: none;
+    border-bottom: 1px solid var(--border);
+  }
+}

@@ -33,7 +33,10 @@ pub view RoutinePanel() {
 fn perform() {
   program.perform_routine()
   Window.focus("playbill")
-  Window.scroll_into_view("stage")
+
+  // A phone always shows the stage, but the sound and the way back are at the top of the page.
+  Window.scroll("html", 0, 0)
+  Window.scroll_into_view("playbill")
 }
 
 view LinkedActs(show: Show) {
