@@ -43,7 +43,7 @@ class Handler(http.server.SimpleHTTPRequestHandler):
         pass
 
 
-def listen(scripts, address="/", **constants):
+def listen(scripts, address="/", seconds=300, **constants):
     """Gives what `listen()` in the files `scripts` returns. They can read the constants."""
     chromium = os.environ.get("CHROME_PATH") or shutil.which("chromium")
     if not chromium:
@@ -66,7 +66,7 @@ def listen(scripts, address="/", **constants):
             start_new_session=True,
         )
         try:
-            report = server.reports.get(timeout=300)
+            report = server.reports.get(timeout=seconds)
         except queue.Empty:
             sys.exit("The page never reported. Did its sound start, and are its buttons there?")
         finally:

@@ -12,22 +12,25 @@ from built_page import expect, listen
 LEEWAY_SECONDS = 0.3
 
 
-def check(code, notes, is_after_pause=False):
+def check(query, notes, is_after_pause=False):
     """The video has all the sound that the page made while it was filmed, the silences included."""
-    report = listen(["film.js", "video.js"], f"/?piece={code}", isAfterPause=is_after_pause)
+    report = listen(["film.js", "video.js"], f"/?{query}", isAfterPause=is_after_pause)
     played, heard = report["played"], report["heard"]
-    expect(f"{code}: the notes played, and heard", (len(played), len(heard)), (notes, notes))
+    expect(f"{query}: the notes played, and heard", (len(played), len(heard)), (notes, notes))
     pairs = [*zip(played, heard), (report["filmedSeconds"], report["soundSeconds"])]
     expect(
-        f"{code}: notes, or the end, at one time on the stage and another in the video",
+        f"{query}: notes, or the end, at one time on the stage and another in the video",
         [(live, filmed) for live, filmed in pairs if abs(live - filmed) > LEEWAY_SECONDS],
         [],
     )
 
 
 # A silence can come between the notes, or before the first and after the last.
-check("smoky.study.7.500007000000.dhhhhhhhhhhh", notes=2)
-check("smoky.study.5.111500001111.hhhdhhhhhhhh", notes=1, is_after_pause=True)
+check("piece=smoky.study.7.500007000000.dhhhhhhhhhhh", notes=2)
+check("piece=smoky.study.5.111500001111.hhhdhhhhhhhh", notes=1, is_after_pause=True)
 
 # The second note is on the very last tick of the one loop that's filmed.
-check("smoky.study.7.005000070000.hhdhhhhohhhh", notes=2)
+check("piece=smoky.study.7.005000070000.hhdhhhhohhhh", notes=2)
+
+# Two rounds of a routine whose acts have different tempos, and whose bridge has a note.
+check("routine=1.QQ.smoky.study.4.4000.chhh~1.Qg.fiery.easy.4.0004.hhhj", notes=6)

@@ -15,7 +15,9 @@ const frames_per_block = 100_000
 
 pub fn wav_of(show: Show) -> List<u8> {
   mix = Mix(show)
-  var file = header(mix.frames * channels * bytes_per_sample)
+  data_bytes = mix.frames * channels * bytes_per_sample
+  var file = header(data_bytes)
+  file.reserve(data_bytes)
   for from in 0..mix.frames by frames_per_block {
     for sample in mix.samples(from, min(from + frames_per_block, mix.frames)) {
       file.put_le16(u16.wrap((sample * 32767.0).round().to_int_clamped(low: -32767, high: 32767)))
