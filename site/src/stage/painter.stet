@@ -50,7 +50,13 @@ fn paint_echo(pen: Pen, echo: Echo) {
   light = ball_color(echo.ball, alpha: 0.5 * fading * fading)
   fill_glow(pen, target.moved(0.0, -20.0), 80.0, 100.0, light)
   name = target.moved(0.0, -58.0 - 46.0 * echo.age.sqrt())
-  write(pen, echo.mood.letter(echo.key), name, 19, ball_color(echo.ball, lightness: 80, alpha: fading))
+  write(
+    pen,
+    echo.mood.letter(echo.key),
+    name,
+    19,
+    ball_color(echo.ball, lightness: 80, alpha: fading),
+  )
 }
 
 const trail_pieces = 16

@@ -31,7 +31,9 @@ pub fn Scene.echoes(self) -> List<Echo> {
   for ball, flight in @flights {
     tick = flight.strike_tick() else continue
     age = (@time - in_beats(tick)) / echo_beats
-    if 0.0 <= age < 1.0 { found.push(Echo { ball, mood: @strike_moods[ball], key: flight.key, age }) }
+    if 0.0 <= age < 1.0 {
+      found.push(Echo { ball, mood: @strike_moods[ball], key: flight.key, age })
+    }
   }
 
   found

@@ -17,9 +17,11 @@ pub live percent_done =
 live is_over = @shot is some(it) and player.tick >= it.last_tick
 
 // A film that went on through any of these wouldn't show what it's named for.
-live is_spoiled = @shot is some(it) and (
-  it.show != program.show or it.run != program.run or not player.is_playing or not player.has_sound
-)
+live is_spoiled = @shot is some(it)
+  and (it.show != program.show
+    or it.run != program.run
+    or not player.is_playing
+    or not player.has_sound)
 
 pub action film() {
   skip if running

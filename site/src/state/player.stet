@@ -110,7 +110,9 @@ fn advance(seconds: F64, now: F64) {
   }
 }
 
-fn tick_seconds() -> F64 { program.show.passage_on(@performance.tick).tempo.tick_seconds() }
+fn tick_seconds() -> F64 {
+  program.show.passage_on(@performance.tick).tempo.tick_seconds()
+}
 
 // `moment` is when the tick fell, in seconds on the clock of the frames.
 pub fn play_tick(moment: F64) {

@@ -11,7 +11,9 @@ pub fn length_of(show: Show) -> Text {
 pub view Passages(show: Show, place: Int, marked: Int? = none) {
   <p class="passages">
     for passage in show.passages key passage.start {
-      if passage.act == place { <Throws show={show} passage={passage} marked={marked}/>" " }
+      if passage.act == place {
+        <Throws show={show} passage={passage} marked={marked}/>" "
+      }
     }
   </p>
 }

@@ -1,7 +1,7 @@
 // The routine written out in the score's place, with the present throw marked.
 import browser
-import page
 import icons { Icon }
+import page
 import ../rules/routine { Routine }
 import ../state/lineup
 import ../state/player
@@ -36,7 +36,9 @@ pub view Playbill(routine: Routine) {
       if lineup.is_linked { "A shared routine · " }
       {length_of(program.show)}
     </p>
-    <button class="small" on.click={leave()}><Icon name={icons.arrow_left}/>"Back to my piece"</button>
+    <button class="small" on.click={leave()}>
+      <Icon name={icons.arrow_left}/>"Back to my piece"
+    </button>
   </div>
 }
 

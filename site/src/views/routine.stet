@@ -10,7 +10,9 @@ import ./passages { Passages, length_of }
 pub view RoutinePanel() {
   <section class="routine" aria-label="Routine" tabindex="-1">
     <header>
-      <h2>if lineup.is_linked { "A shared routine" } else { "Your routine" }</h2>
+      <h2>
+        if lineup.is_linked { "A shared routine" } else { "Your routine" }
+      </h2>
       if lineup.written is some(show) { <span class="muted length">{length_of(show)}</span> }
     </header>
     if lineup.has_failed {
@@ -20,7 +22,9 @@ pub view RoutinePanel() {
       </p>
     }
     if lineup.written is some(show) {
-      <button class="go" on.click={perform()}><Icon name={icons.play}/>"Perform the routine"</button>
+      <button class="go" on.click={perform()}>
+        <Icon name={icons.play}/>"Perform the routine"
+      </button>
       if lineup.is_linked { <LinkedActs show={show}/> } else { <OwnActs show={show}/> }
     } else {
       <p class="muted">
