@@ -11,10 +11,15 @@ fn can_become(due: Due, wanted: Due, beats: Int) -> Bool { (due >> beats) & ~wan
 // lowest.
 fn heights_between(from: Due, wanted: Due) -> List<Beats> {
   proved require from.count_ones() == wanted.count_ones()
-  claim juggle(from, result) == some(wanted) and result.size % 2 == 0
+  claim juggle(from, result) == some(wanted)
+  claim result.size % 2 == 0 and result.size <= max_beats + 1
 
   var length = 0
-  while not can_become(from, wanted, length) { length += 2 }
+  while not can_become(from, wanted, length) {
+    invariant length % 2 == 0 and 0 <= length <= max_beats + 1
+
+    length += 2
+  }
 
   var heights = List<Beats>(), due = from
   for left in reverse 0..length {
@@ -57,7 +62,7 @@ fn key_landing_on(pattern: Pattern, landing: Int) -> Key? {
 pub fn bridge(from: Pattern, next: Pattern) -> List<Throw> {
   require from.balls == next.balls
   claim juggle(due_at_top(from), heights_of(result)) == some(due_at_top(next))
-  claim result.size % 2 == 0
+  claim result.size % 2 == 0 and result.size <= max_beats + 1
   claim every slot, throw in result { can_reach(hand_on(slot), throw.beats, throw.key) }
 
   heights = heights_between(due_at_top(from), due_at_top(next))

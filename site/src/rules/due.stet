@@ -2,9 +2,10 @@
 // call it a state.
 import ./average { average_is_ball_count, landing_after, landing_of, lands_apart }
 import ./keyboard { Beats, max_beats }
-import ./pattern { Pattern, Throw }
+import ./pattern { Pattern, Throw, landing_slot }
 
 part proofs/loops
+part proofs/rounds
 
 // Bit n is set if a ball is due n beats from now.
 pub type Due = u16 where it < 1 << max_beats
@@ -44,4 +45,29 @@ pub fn due_at_top(pattern: Pattern) -> Due {
   proof loop_is_juggled(pattern, pattern.throws.size)
   proof due_repeats(pattern, -max_beats, 0, 0)
   due
+}
+
+pub proof fn juggles_on(from: Due, first: [Beats], then: [Beats]) {
+  claim juggle(from, first + then) == match juggle(from, first) {
+    some(between) => juggle(between, then)
+    none => none
+  }
+
+  if then.size > 0 { juggles_on(from, first, then[..then.size - 1]) }
+}
+
+// Throws that leave the balls due as they found them can go round for ever.
+pub proof fn goes_round(due: Due, throws: [Throw]) {
+  require 4 <= throws.size <= 1 << 40 and juggle(due, heights_of(throws)) == some(due)
+  claim throws.sum(throw => throw.beats) == due.count_ones() * throws.size
+  claim every a in 0..throws.size {
+    every b in 0..throws.size { a == b or landing_slot(throws, a) != landing_slot(throws, b) }
+  }
+
+  waits_add_up(due, throws)
+  prove every a in 0..throws.size {
+    every b in 0..throws.size { a == b or landing_slot(throws, a) != landing_slot(throws, b) }
+  } by {
+    if a != b { never_meet(due, heights_of(throws), a, b) }
+  }
 }

@@ -1,6 +1,8 @@
 // What's performed: a piece, or a whole routine. Either way it's one pattern, which goes round and
 // round, and whose passages each have a mood and a tempo.
 import ./bridge { bridge }
+import ./due { due_at_top, goes_round, heights_of, juggle, juggles_on }
+import ./keyboard { can_reach, hand_on }
 import ./mood { Mood }
 import ./pattern { Highest, Pattern, Throw }
 import ./piece { Piece, Tempo, pulses_per_second }
@@ -11,34 +13,118 @@ import ./tune { ticks_per_beat }
 // and `act` is the act's place in the routine.
 pub data Passage { act: Int, is_bridge: Bool, start: Int, end: Int, mood: Mood, tempo: Tempo }
 
+// The passages follow one another from the first slot, and cover this many.
+spec fn covers(passages: [Passage], slots: Int) -> Bool {
+  slots == (passages.last()?.end else 0) and every at, passage in passages {
+    0 <= passage.start < passage.end <= slots
+      and passage.start == if at == 0 { 0 } else { passages[at - 1].end }
+  }
+}
+
 pub type Show { pub readonly pattern: Pattern, pub readonly passages: List<Passage> }
+  // No throw is left out of what's written, and none is written twice.
+  claim covers(@passages, @pattern.throws.size)
 
 pub fn Show.of_piece(piece: Piece) -> Show {
+  claim result.pattern == piece.pattern
+  claim every it in result.passages { it.mood == piece.mood and it.tempo == piece.tempo }
+
   Piece { pattern, mood, tempo } = piece
   whole = Passage { act: 0, is_bridge: false, start: 0, end: pattern.length(), mood, tempo }
   Show { pattern, passages: [whole] }
 }
 
+// The passage has its act's mood and tempo, and is one whole loop of it or its bridge to the next.
+spec fn is_as_written(passage: Passage, throws: [Throw], acts: [Act]) -> Bool {
+  if not (0 <= passage.act < acts.size and 0 <= passage.start <= passage.end <= throws.size) {
+    return false
+  }
+
+  (piece, next) = (acts[passage.act].piece, acts[(passage.act + 1) % acts.size].piece)
+  passage.mood == piece.mood
+    and passage.tempo == piece.tempo
+    and throws[passage.start..passage.end]
+      == if passage.is_bridge { bridge(piece.pattern, next.pattern) } else { piece.pattern.throws }
+}
+
+// The acts come in order, and nothing of an act comes after its bridge.
+spec fn is_in_order(passages: [Passage]) -> Bool {
+  every at in 1..passages.size {
+    passages[at - 1].act + Int(passages[at - 1].is_bridge) <= passages[at].act
+  }
+}
+
+spec fn loops_of(passages: [Passage], place: Int) -> Int {
+  passages.count(it => it.act == place and not it.is_bridge)
+}
+
 // Gives none if the routine has no acts.
 pub fn Show.of_routine(routine: Routine) -> Show? {
-  first = try routine.acts.first()
+  claim (result is none) == routine.acts.is_empty()
+  claim if result is some(show) {
+    is_in_order(show.passages)
+      and (every it in show.passages { is_as_written(it, show.pattern.throws, routine.acts) })
+      and every place, act in routine.acts {
+        loops_of(show.passages, place) == act.loops and show.pattern.balls == act.balls()
+      }
+  }
+
+  acts = routine.acts
+  first = try acts.first()
+  spec top = due_at_top(first.piece.pattern)
   var script = Script {}
-  for place, act in routine.acts {
-    for _ in 0..act.loops { script.add(act.piece.pattern.throws, act, place, false) }
-    next = routine.acts[(place + 1) % routine.acts.size]
-    joining = bridge(act.piece.pattern, next.piece.pattern)
+  for place, act in acts {
+    invariant juggle(top, heights_of(script.throws))
+      == some(due_at_top(acts[if place == acts.size { 0 } else { place }].piece.pattern))
+    invariant 4 * place <= script.throws.size <= 74 * place
+    invariant is_in_order(script.passages)
+      and every it in script.passages { it.act < place and is_as_written(it, script.throws, acts) }
+    invariant every earlier in 0..place {
+      loops_of(script.passages, earlier) == acts[earlier].loops
+    }
+
+    (pattern, next) = (act.piece.pattern, acts[(place + 1) % acts.size].piece.pattern)
+    spec size_before = script.throws.size
+    for done in 0..act.loops {
+      invariant juggle(top, heights_of(script.throws)) == some(due_at_top(pattern))
+      invariant size_before + 4 * done <= script.throws.size <= size_before + 16 * done
+      invariant is_in_order(script.passages) and every it in script.passages {
+        it.act + Int(it.is_bridge) <= place and is_as_written(it, script.throws, acts)
+      }
+
+      invariant every earlier in 0..place {
+        loops_of(script.passages, earlier) == acts[earlier].loops
+      }
+
+      invariant loops_of(script.passages, place) == done
+
+      proof juggles_on(top, heights_of(script.throws), heights_of(pattern.throws))
+      script.add(pattern.throws, act, place, false)
+    }
+
+    joining = bridge(pattern, next)
+    proof juggles_on(top, heights_of(script.throws), heights_of(joining))
     if not joining.is_empty() { script.add(joining, act, place, true) }
   }
 
-  pattern = Pattern.of(first.balls(), highest_in(routine.acts, script.throws), script.throws)
-    else panic("bridges join the acts into one pattern")
-  Show { pattern, passages: script.passages }
+  // The bridges make it one valid pattern, so this check never refuses it.
+  proof goes_round(top, script.throws)
+  checked = Pattern.of(first.balls(), highest_in(acts, script.throws), script.throws)
+  prove checked is not none
+  Show { pattern: checked else never, passages: script.passages }
 }
 
 // A show, as far as it has been written.
-data Script { throws: List<Throw> = [], passages: List<Passage> = [] }
+type Script { throws: List<Throw> = [], passages: List<Passage> = [] }
+  claim covers(@passages, @throws.size) and @throws.size % 2 == 0
+  claim every slot, throw in @throws { can_reach(hand_on(slot), throw.beats, throw.key) }
 
 fn Script.add(edit self, throws: [Throw], act: Act, place: Int, is_bridge: Bool) {
+  proved require throws.size > 0 and throws.size % 2 == 0
+  proved require every slot, throw in throws { can_reach(hand_on(slot), throw.beats, throw.key) }
+  claim @throws == old @throws + throws
+    and heights_of(@throws) == heights_of(old @throws) + heights_of(throws)
+
   Piece { mood, tempo, .. } = act.piece
   start = @throws.size
   @throws.extend(throws)
@@ -47,6 +133,8 @@ fn Script.add(edit self, throws: [Throw], act: Act, place: Int, is_bridge: Bool)
 
 // A bridge may go higher than either of its acts.
 fn highest_in(acts: [Act], throws: [Throw]) -> Highest {
+  claim every throw in throws { throw.beats <= result }
+
   var highest = acts[0].piece.pattern.highest
   for act in acts { highest = max(highest, act.piece.pattern.highest) }
   for throw in throws { highest = max(highest, throw.beats) }
@@ -70,6 +158,8 @@ pub fn Show.slot_on(self, tick: Int) -> Int {
 
 // The passage whose mood and tempo are in force on a tick of any round.
 pub fn Show.passage_on(self, tick: Int) -> Passage {
+  claim @passages.has(result) and result.start <= @slot_on(tick) < result.end
+
   slot = @slot_on(tick)
   @passages.first_where(passage => slot < passage.end) else panic("every slot is in a passage")
 }
