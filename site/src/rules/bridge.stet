@@ -1,4 +1,5 @@
 // The throws that take the balls from the end of one pattern's loop to the start of another's.
+import ./average { landing_of, lands_apart }
 import ./due { Due, after_throw, due_at_top, heights_of, juggle }
 import ./keyboard { Beats, Key, can_reach, hand_on, lowest_bounce, max_beats, nearest_in_reach }
 import ./pattern { Pattern, Throw }
@@ -51,12 +52,42 @@ const c5: Key = 7
 
 // The key of the pattern's bounce that comes back to a hand on the beat `landing`.
 fn key_landing_on(pattern: Pattern, landing: Int) -> Key? {
+  claim every thrown in (landing - max_beats)..=landing {
+    own = pattern.throws[thrown.floor_mod(pattern.throws.size)]
+    if thrown + own.beats == landing {
+      result == if own.bounces() { some(own.key) } else { none }
+    }
+  }
+
   for beats in lowest_bounce..=max_beats {
+    invariant every lower in lowest_bounce..beats {
+      landing_of(pattern, landing - lower) != landing
+    }
+
     throw = pattern.throw_on(landing - beats)
+    prove every thrown in (landing - max_beats)..=landing {
+      thrown == landing - beats
+        or landing_of(pattern, thrown) != landing_of(pattern, landing - beats)
+    } by {
+      if thrown != landing - beats { lands_apart(pattern, thrown, landing - beats) }
+    }
+
     if throw.beats == beats { return throw.key }
   }
 
   none
+}
+
+// A throw that lands on the beat `landing` of the pattern aims where the pattern's own bounce would
+// have, or at C5 if there's none.
+spec fn borrows_key(throw: Throw, slot: Int, pattern: Pattern, landing: Int) -> Bool {
+  every thrown in (landing - max_beats)..=landing {
+    own = pattern.throws[thrown.floor_mod(pattern.throws.size)]
+    if thrown + own.beats == landing {
+      throw.key
+        == nearest_in_reach(hand_on(slot), throw.beats, if own.bounces() { own.key } else { c5 })
+    }
+  }
 }
 
 pub fn bridge(from: Pattern, next: Pattern) -> List<Throw> {
@@ -64,6 +95,9 @@ pub fn bridge(from: Pattern, next: Pattern) -> List<Throw> {
   claim juggle(due_at_top(from), heights_of(result)) == some(due_at_top(next))
   claim result.size % 2 == 0 and result.size <= max_beats + 1
   claim every slot, throw in result { can_reach(hand_on(slot), throw.beats, throw.key) }
+  claim every slot, throw in result {
+    borrows_key(throw, slot, next, slot + throw.beats - result.size)
+  }
 
   heights = heights_between(due_at_top(from), due_at_top(next))
   List.filled_by(heights.size, slot => {
