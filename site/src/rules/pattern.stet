@@ -208,4 +208,11 @@ pub proof fn never_collides(pattern: Pattern, a: Int, b: Int) {
   require a != b
 
   claim a + pattern.throw_on(a).beats != b + pattern.throw_on(b).beats
+
+  // In any loop, a throw comes down on the slot that it does in the first.
+  size = pattern.throws.size
+  prove landing_slot(pattern.throws, a.floor_mod(size))
+    == (a + pattern.throw_on(a).beats).floor_mod(size)
+  prove landing_slot(pattern.throws, b.floor_mod(size))
+    == (b + pattern.throw_on(b).beats).floor_mod(size)
 }

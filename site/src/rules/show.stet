@@ -107,9 +107,10 @@ pub fn Show.of_routine(routine: Routine) -> Show? {
     if not joining.is_empty() { script.add(joining, act, place, true) }
   }
 
-  // The bridges make it one valid pattern, so this check never refuses it.
   proof goes_round(top, script.throws)
   checked = Pattern.of(first.balls(), highest_in(acts, script.throws), script.throws)
+
+  // The bridges make it one valid pattern, so the check never refuses it.
   prove checked is not none
   Show { pattern: checked else never, passages: script.passages }
 }

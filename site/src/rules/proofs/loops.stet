@@ -12,10 +12,6 @@ proof fn adds_a_ball(due: u16, beat: Beats) {
     == if beat == 0 { due >> 1 } else { with_ball(due >> 1, beat - 1) }
 }
 
-proof fn adds_no_other(due: u16, beat: Beats, other: Beats) {
-  claim is_due(with_ball(due, beat), other) == (is_due(due, other) or beat == other)
-}
-
 // When the throws on the beats `from..to` are due, counted from `now`.
 spec fn due_from(pattern: Pattern, from: Int, to: Int, now: Int) -> u16 {
   decreases to - from
@@ -37,10 +33,6 @@ proof fn landing_is_free(pattern: Pattern, from: Int, to: Int, now: Int, later: 
   if from < to {
     landing_is_free(pattern, from, to - 1, now, later)
     lands_apart(pattern, to - 1, later)
-    wait = landing_of(pattern, to - 1) - now
-    if 0 <= wait <= max_beats {
-      adds_no_other(due_from(pattern, from, to - 1, now), wait, landing_of(pattern, later) - now)
-    }
   }
 }
 
@@ -73,7 +65,6 @@ proof fn has_every_ball(pattern: Pattern, now: Int) {
   claim due_on(pattern, now) < 512 and due_on(pattern, now).count_ones() == pattern.balls
 
   counts_balls(pattern, now - 1 - max_beats, now, now)
-  forgets_landed(pattern, now - 1 - max_beats, now, now)
   average_is_ball_count(pattern, now - 1)
 }
 

@@ -65,7 +65,6 @@ proof fn land_in_turn(from: Due, heights: [Beats], early: Int, late: Int) {
     land_in_turn(from, earlier, early, late)
   } else if late <= early + heights[early] {
     stays_due(from, earlier, early)
-    if juggle(from, earlier) is some(due) { one_throw(due, heights[late], 0) }
   }
 }
 
@@ -82,6 +81,8 @@ proof fn never_meet(due: Due, round: [Beats], a: Int, b: Int) {
   juggles_on(due, round + round, round + round)
   four = (round + round) + (round + round)
   (a_later, b_later) = (a + rounds_left(a + round[a], size), b + rounds_left(b + round[b], size))
+
+  // These are the same two throws, in the rounds from which they both land in the fourth.
   prove four[a_later] == round[a] and four[b_later] == round[b] and a_later != b_later
   land_in_turn(due, four, min(a_later, b_later), max(a_later, b_later))
 }
