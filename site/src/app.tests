@@ -1,5 +1,5 @@
 import test_tabs { BrowserTab, TestColor, css, open_blank_tab, open_tab, wait }
-import ./helpers { DarkProjector, expect_one_piece_shown }
+import ./helpers { DarkProjector, expect_one_piece_shown, open_performing }
 import ./rules/piece { Piece }
 import ./stage/motion { ball_at, gravity_for }
 import ./stage/projector { Projector }
@@ -83,6 +83,14 @@ test "nothing that's done at random breaks the page" with Projector = DarkProjec
   tab.set_frame_rate(4)
   tab.run_random_steps(80)
   expect_one_piece_shown(tab)
+}
+
+test "nor does it with a routine on the stage" with Projector = DarkProjector {} {
+  set_time_limit(120s)
+  tab = open_performing("A1 D1 F2")
+  tab.set_frame_rate(4)
+  tab.run_random_steps(60)
+  expect tab.count(css(".score, .playbill")) == 1
 }
 
 test "all of seven balls are drawn, each in its own color and where the rules put it" {

@@ -15,6 +15,9 @@ var performance = Performance(program.show.pattern, 0)
 // The stage and the score are of one pattern.
 tested claim @performance.pattern == program.show.pattern
 
+// A routine has no throw that isn't written.
+tested claim program.run is none or @performance.follows(@performance.pattern)
+
 // How far it is from the performance's tick to the next, from 0 to 1. It's 1 only just after a cut
 // to the top, when that tick has come but has yet to be played.
 var part_of_tick = 0.0
