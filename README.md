@@ -49,18 +49,23 @@ It’s written in Stet, whose pages are experimental, and has been tried only in
 | The throws average exactly to the ball count. | Of every pattern. A performance always has exactly that many balls in play, and drops none. | That they’re all drawn. |
 | No throw is above the highest throw. | Of every pattern, and of each throw that she makes on the way into one. A ball that’s already in the air finishes its flight. | |
 | A bounce is aimed at a key within reach. | Of every pattern, and of every ball in play. | That a 5 reaches five keys either side of its hand, and so on. |
-| A note sounds only when a ball hits its key. | A step of the performance reports a ball exactly when it’s due on its key. The page asks the speaker for one note for each such strike, of that key and in the piece’s mood, and for none while it’s muted. Nothing else asks for a note. | That the ball is drawn on the key at that moment. That the speaker starts the sound that it’s asked for, in tune and in time. |
+| A note sounds only when a ball hits its key. | A step of the performance reports a ball exactly when it’s due on its key. The page asks the speaker for one note for each such strike, of that key and in the mood that’s in force, and for none while it’s muted. Nothing else asks for a note. | That the ball is drawn on the key at that moment. That the speaker starts the sound that it’s asked for, in tune and in time. |
 | The score and the WAV file have the tune that she plays. | Both are written from a list that has one note for each bounce, on the tick and the key that the throw strikes. | That they show and play that list. |
 | A mutation swaps two landing times, and changes the tune. | It changes just those two throws. The offers are all the allowed swaps whose tune isn’t the present loop, as it is or begun any number of half beats later, and no others. | That every swap is allowed unless it’s too high or touches a lock, and that the page lists the offers. That the tunes which are compared are those that a performance plays. |
 | No mutation that’s offered disturbs a locked throw. | Of every offer. The page’s functions that mutate, regrow, aim, take a typed pattern and set the mood or the tempo all keep the locked throws. | That each button calls the right one, and that a choice is dimmed only if no pattern could fit around the locks. |
 | A locked throw is really made. | On its beat, at its height and its key, even while she works her way into a changed pattern. | |
 | She works her way into a change, with the balls in the air. | She always can, if the balls and the length are the same and no lock is added. Mutating, regrowing and aiming add none. Each ball keeps its landing and its key as she does. | That the balls are drawn on the stage throughout, that she’s in the new pattern within 18 beats, and that a new length or lock makes her cut only if there’s no way to make the locked throws. |
+| A routine has up to six acts, with the same balls. | Of every routine, whether it was built, saved or linked. An act is refused only if it doesn’t fit or is there already. | That an act is moved to where it’s dropped, and that the page gives the reason for a refusal. |
+| A routine is one valid pattern all the way round. | Any acts and their bridges make one pattern, with the acts’ number of balls. So the rules above about collisions, the average, reach and notes hold of it too. | |
+| Every throw of every act is made as written. | That pattern has each act in order, with its number of whole loops, its keys, its mood and its tempo, and nothing else but bridges. A performance that’s cut to a pattern makes no other throw. | That the page always cuts to a routine, and that the written routine, the flags and the recordings show and time that pattern. |
+| A bridge is the shortest and lowest that leads into the next act. | It has an even number of beats, and leaves the balls due as the next act needs them. Each bounce has the key that it should borrow. | That there always is one, and that none is shorter or lower. That’s tested against a search, between every two ways for the balls to be due. |
 
 The proofs stop at these places:
 
 - Those about the speaker and the page’s functions rely on Stet’s experimental model of a page.
 - Those about a performance are about the pattern that it was last given. That the page gives it the
-  one in the score is checked after each event in every page test, but isn’t proved.
+  one in the score or the written routine is checked after each event in every page test, but isn’t
+  proved.
 - Those about regrowing, typing and the page’s functions say what’s kept, and would allow a change
   that did nothing. That a regrown pattern is new and has a tune, and that a typed one is juggled as
   it’s written or refused for a throw of ten, are only tested.
@@ -78,7 +83,7 @@ Random sessions of clicks test that the locks hold, and that the stage, the scor
 agree from frame to frame. test/speaker.py listens to the built page in Chromium, for each sound’s
 pitch, voice, loudness, side and time as the mood changes. It needs Python.
 
-Saving, links, two tabs at once, Undo and the layout are tested. That a friend’s link never costs
+Saving, links, two tabs at once, Undo and the layout are tested, for pieces and for routines. That a friend’s link never costs
 her own piece without warning is tested with each control and in random sessions, and isn’t proved.
 
 Filming is tested with a stand-in for the browser’s recorder, and test/video.py records real videos
@@ -88,10 +93,14 @@ busy machine doesn’t fail it, it films in slow motion and on a smaller canvas.
 checks only that the recorder is offered at least 30 frames a second. All those videos are WebM, and
 no test makes an MP4. The tunes have been measured, but nobody has listened to them yet.
 
+test/longest.py checks each note’s time in the WAV file of a five-minute routine.
+slow/longest_video.py films that routine in real time, so it’s run only by hand.
+
 ## Choices that the brief left open
 
-- There are 1 to 7 balls, throws go up to 9, and a loop has an even number of beats from 4 to 16, so
-  that a throw always comes from the same hand. A short or odd pattern that’s typed is repeated.
+- There are 1 to 7 balls, throws go up to 9, and a piece’s loop has an even number of beats from 4
+  to 16, so that a throw always comes from the same hand. A short or odd pattern that’s typed is
+  repeated.
 - Each digit that’s typed is a throw, and spaces and commas are ignored. But if they part the digits
   into two or more groups, and any group is a two-digit number from 10 to 19, the text is refused.
   So “11 1” is refused, while “11” and “51 51” are juggled. Only the complaint about characters that
@@ -124,20 +133,32 @@ no test makes an MP4. The tunes have been measured, but nobody has listened to t
   or the linked one. If the shelf can’t be saved, the change goes ahead, and a warning stays up to
   say that only Undo has hers.
 - The show, and its sound, wait while the tab is hidden.
+- Performing the routine leaves Pause and the sound as they were, as performing a kept piece does.
+  Asking for it again restarts it, and so cancels its video. A reload comes back to her piece.
+- While the routine is on stage, the settings, the mutations and Keep are still about her piece, and
+  no throw is picked. A choice that changes nothing leaves the routine going.
+- The flags show one loop of the present act, or the bridge. A routine’s files are named
+  jugglers-piano-routine, and its seconds are shown to the nearest tenth.
+- An act is put back in the place that it had. One that no longer fits is refused with the reason.
+- If the routine can’t be saved, the change goes ahead, and its panel says so until a save works. A
+  saved act that’s damaged is left out, and is gone after the next change.
+- A routine’s link has its acts’ names. While it’s open, the friend’s own routine is out of sight,
+  and nothing can be added to it. A link that has both a piece and a routine opens the piece.
 
 ## The code
 
-It’s all in site/src, apart from the scripts in test/.
+It’s all in site/src, apart from the scripts in test/ and slow/.
 
 | Folder | What’s there |
 |-|-|
-| rules/ | Patterns, growing, mutations, tunes and the performance, with their claims. Start at pattern.stet. The longer proofs are in average.stet and proofs/. |
+| rules/ | Patterns, growing, mutations, tunes, routines and the performance, with their claims. Start at pattern.stet, and for routines at show.stet. The longer proofs are in average.stet and proofs/. |
 | stage/ | Where things are at any moment, and painting and filming them. |
 | sound/ | The synthesizer, the speaker and the WAV file. |
 | state/ | The vars, and each thing that can be done to them. |
 | views/ | The markup and its styles. |
 
-The page uses Stet’s look, icons, toasts, tooltips, shortcuts and extra/undo. It leaves
-extra/data_table, since the score and the shelf have nothing to sort or filter, and extra/themed,
-since the six moods’ colors are known in advance. It leaves widgets/menus and widgets/dialog too,
-since every choice fits in sight of the stage, and a removed piece can be put back from its toast.
+The page uses Stet’s look, icons, toasts, tooltips, shortcuts, extra/sortable and extra/undo. It
+leaves extra/data_table, since the score and the shelf have nothing to sort or filter, and
+extra/themed, since the six moods’ colors are known in advance. It leaves widgets/menus and
+widgets/dialog too, since every choice fits in sight of the stage, and a removed piece or act can be
+put back from its toast.
