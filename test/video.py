@@ -32,5 +32,5 @@ check("piece=smoky.study.5.111500001111.hhhdhhhhhhhh", notes=1, is_after_pause=T
 # The second note is on the very last tick of the one loop that's filmed.
 check("piece=smoky.study.7.005000070000.hhdhhhhohhhh", notes=2)
 
-# Two rounds of a routine whose acts have different tempos, and whose bridge has a note.
-check("routine=1.QQ.smoky.study.4.4000.chhh~1.Qg.fiery.easy.4.0004.hhhj", notes=6)
+# One round of a routine whose acts have different tempos, and whose bridge has a note.
+check("routine=1.QQ.smoky.study.4.4000.chhh~2.Qg.fiery.easy.4.0004.hhhj", notes=4)
