@@ -8,7 +8,8 @@ siteswap. The page makes its own sound, and needs no server.
   tempo, and **Regrow** until you like it. Or type a pattern that you know, such as 531.
 - Take a **mutation**, in which two throws trade landing times. She works her way into the new
   pattern while the balls are in the air.
-- **Pick** a throw to see its path and aim it at another key. **Lock** the ones that you like.
+- **Pick** a throw to see its path, aim it at another key or start the loop on it. **Lock** the ones
+  that you like.
 - **Keep** the piece on a shelf in your browser, or take it away as a video with sound, a WAV file,
   its numbers or a link.
 - Chain kept pieces into a **routine**. The page works out the throws that join them, and she
@@ -20,6 +21,30 @@ It’s written in Stet, whose pages are experimental, and has been tried only in
     stet prove          # proves the claims
     stet test --scripts # runs the tests, some of them in Chromium
     stet release        # writes site/dist, to be served at the top of a site
+
+## Questions for the owner
+
+“Start here” runs into two older rules, which its ticket doesn’t name. Both rules were kept.
+
+- **Should a lock move with its throw?** A lock holds a throw on its beat, so today a start that
+  would disturb one is dimmed, and she has to unlock first. That’s nearly every start of a piece
+  with locks.
+- **Is the nearest key right for a bounce that can’t reach its own?** Starting on beat 2, 4, 6 and so
+  on gives each throw to the other hand, whose reach is two keys along. Today such a bounce moves,
+  so the tune isn’t quite the same. The other way would be to refuse that start.
+
+## Starting elsewhere
+
+- **Start here** turns the loop so that the picked throw, even a 0, a 1 or a 2, is on beat 1. The
+  rest follow in order round the loop, each with its number and its key, so the rhythm is the same.
+  So are the balls, the highest throw, the length, the mood and the tempo.
+- A bounce that changes hands, and can’t reach its key any more, takes the nearest one that it can.
+  A notice names each note that moved.
+- Locks stay on their beats. The button is dimmed, with the reason, unless each locked beat would
+  get a throw with the number and the key that it has now.
+- The throw stays picked, as beat 1, where the button is dimmed. The focus goes to it in the score.
+- It’s a change like any other: she works her way into it, it’s saved, and it’s one step for Undo,
+  unless the loop is the same from there. The shelf and the routine are left alone.
 
 ## Routines
 
