@@ -73,6 +73,7 @@ It’s written in Stet, whose pages are experimental, and has been tried only in
 | No two balls reach a hand on the same beat. | Of every pattern, however it was made and over any number of loops. Also of the balls in play, even while the pattern changes under them. | That they’re drawn where the rules put them. |
 | The throws average exactly to the ball count. | Of every pattern. A performance always has exactly that many balls in play, and drops none. | That they’re all drawn. |
 | No throw is above the highest throw. | Of every pattern, and of each throw that she makes on the way into one. A ball that’s already in the air finishes its flight. | |
+| A piece’s loop has at most 16 beats. | Of every piece, whether it was grown, changed, typed, saved or linked. | That typing a longer pattern gets the reason. |
 | A bounce is aimed at a key within reach. | Of every pattern, and of every ball in play. | That a 5 reaches five keys either side of its hand, and so on. |
 | A note sounds only when a ball hits its key. | A step of the performance reports a ball exactly when it’s due on its key. The page asks the speaker for one note for each such strike, of that key and in the mood that’s in force, and for none while it’s muted. Nothing else asks for a note. | That the ball is drawn on the key at that moment. That the speaker starts the sound that it’s asked for, in tune and in time. |
 | The score and the WAV file have the tune that she plays. | Both are written from a list that has one note for each bounce, on the tick and the key that the throw strikes. | That they show and play that list. |

@@ -51,7 +51,8 @@ pub fn piece_in(tab: BrowserTab) -> Piece {
 
 // The score, the stage and what's saved are all of the same piece.
 pub fn expect_one_piece_shown(tab: BrowserTab) {
-  Piece { pattern, mood, .. } = piece_in(tab)
+  piece = piece_in(tab)
+  (pattern, mood) = (piece.pattern, piece.mood)
   expect numbers(tab) == pattern.numbers() and shown_numbers() == pattern.numbers()
   expect last_scene().mood == mood and last_scene().flights.size == pattern.balls
   expect tab.texts(css(".locked .throw"))

@@ -22,8 +22,21 @@ pub fn Tempo.tick_pulses(self) -> Int {
   60 * pulses_per_second / (@beats_per_minute * ticks_per_beat)
 }
 
-pub data Piece { pattern: Pattern, mood: Mood, tempo: Tempo }
-  where pattern.throws.size <= max_length
+pub type Piece { pub readonly pattern: Pattern, pub readonly mood: Mood, pub readonly tempo: Tempo }
+  // A routine's pattern may be longer, but a piece's never is, however it was made.
+  claim @pattern.throws.size <= max_length
+
+pub fn Piece.new(take pattern: Pattern, mood: Mood, tempo: Tempo) -> Piece {
+  proved require pattern.throws.size <= max_length
+
+  Piece { pattern, mood, tempo }
+}
+
+pub fn Piece.with_pattern(self, take pattern: Pattern) -> Piece {
+  proved require pattern.throws.size <= max_length
+
+  Piece { ..self, pattern }
+}
 
 pub fn Piece.file_name(self) -> Text { "jugglers-piano-{@pattern.numbers()}-{@mood.name}" }
 

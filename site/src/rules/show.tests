@@ -70,7 +70,7 @@ fn grown_routine(balls: Balls, sketches: [Sketch]) -> Routine {
     recipe = Recipe { balls, highest: max(highest, balls), length }
     var pattern = regrow(opening().pattern, recipe, edit rng) else panic("it grows")
     pattern.toggle_lock(rng.below(length))
-    act = Act { id: "{place}", name: "", piece: Piece { pattern, mood, tempo }, loops }
+    act = Act { id: "{place}", name: "", piece: Piece(pattern, mood, tempo), loops }
     routine.insert(act) catch _ { panic("it fits") }
   }
 

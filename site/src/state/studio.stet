@@ -112,31 +112,31 @@ pub fn toggle_selected(slot: Int) {
 }
 
 pub fn toggle_lock(slot: Int) {
-  var next = @piece
-  next.pattern.toggle_lock(slot)
-  change_to(next)
+  var next = @pattern
+  next.toggle_lock(slot)
+  change_to(@piece.with_pattern(next))
 }
 
 pub fn aim(slot: Int, key: Key) {
-  var next = @piece
-  next.pattern.aim(slot, key)
-  revise(next)
+  var next = @pattern
+  next.aim(slot, key)
+  revise(@piece.with_pattern(next))
 }
 
 pub fn unlock_all() {
-  var next = @piece
+  var next = @pattern
   for slot, throw in @pattern.throws {
-    if throw.is_locked { next.pattern.toggle_lock(slot) }
+    if throw.is_locked { next.toggle_lock(slot) }
   }
 
-  change_to(next)
+  change_to(@piece.with_pattern(next))
 }
 
-pub fn set_mood(mood: Mood) { revise(Piece { ..@piece, mood }) }
-pub fn set_tempo(tempo: Tempo) { revise(Piece { ..@piece, tempo }) }
+pub fn set_mood(mood: Mood) { revise(Piece(@pattern, mood, @piece.tempo)) }
+pub fn set_tempo(tempo: Tempo) { revise(Piece(@pattern, @piece.mood, tempo)) }
 
 pub fn mutate(swap: Swap) {
-  if @pattern.can_swap(swap) { revise(Piece { ..@piece, pattern: @pattern.swapped(swap) }) }
+  if @pattern.can_swap(swap) { revise(@piece.with_pattern(@pattern.swapped(swap))) }
 }
 
 pub fn regrow() { grow(@recipe) }
@@ -144,13 +144,13 @@ pub fn regrow() { grow(@recipe) }
 pub fn grow(wanted: Recipe) {
   var rng = fresh_rng()
   grown = growth.regrow(@pattern, wanted, edit rng) else return
-  revise(Piece { ..@piece, pattern: grown })
+  revise(@piece.with_pattern(grown))
 }
 
 // Takes up a pattern that has been typed, and gives it a tune. It fails with a Mistake.
 pub fn adopt(text: Str) {
   var rng = fresh_rng()
-  revise(Piece { ..@piece, pattern: compose(read_pattern(text, @pattern), edit rng) })
+  revise(@piece.with_pattern(compose(read_pattern(text, @pattern), edit rng)))
 }
 
 fn fresh_rng() -> random.Rng { random.new(Random.below(1 << 40)) }
