@@ -202,6 +202,65 @@ pub fn Pattern.swaps(self) -> List<Swap> {
   swaps
 }
 
+// The same loop, with the throw in `start` on its first beat. An odd start gives each throw to the
+// other hand, which may not reach its key. Locks stay on their beats, so see `can_start_on`.
+pub fn Pattern.started_on(self, start: Int) -> Pattern {
+  require 0 <= start < @throws.size
+  claim result.balls == @balls and result.highest == @highest and result.length() == @length()
+  claim every slot, throw in result.throws {
+    throw.beats == @throw_on(start + slot).beats and throw.is_locked == @throws[slot].is_locked
+  }
+
+  // No key that's in reach is nearer to the one that the throw had.
+  claim every slot, throw in result.throws {
+    every key: Key {
+      if can_reach(hand_on(slot), throw.beats, key) {
+        (throw.key - @throw_on(start + slot).key).abs() <= (key - @throw_on(start + slot).key).abs()
+      }
+    }
+  }
+
+  turned = @throws[start..] + @throws[..start]
+  var throws = List<Throw>()
+  for slot, throw in turned {
+    invariant throws.size == slot
+      and throws.sum(it => it.beats) == turned[..slot].sum(it => it.beats)
+    invariant every done, it in throws {
+      it.beats == turned[done].beats
+        and it.key == nearest_in_reach(hand_on(done), it.beats, turned[done].key)
+        and it.is_locked == @throws[done].is_locked
+    }
+
+    throws.push(Throw { ..rethrown(throw, slot, throw.beats), is_locked: @throws[slot].is_locked })
+  }
+
+  prove every slot, throw in turned { throw == @throw_on(start + slot) }
+  proof turned_lands_apart(self, start, throws)
+  Pattern { balls: @balls, highest: @highest, throws }
+}
+
+// Every landing moves back by as much as the throws do.
+proof fn turned_lands_apart(pattern: Pattern, start: Int, throws: [Throw]) {
+  require throws.size == pattern.throws.size and 0 <= start < throws.size
+  require every slot, throw in throws { throw.beats == pattern.throw_on(start + slot).beats }
+  claim every a in 0..throws.size {
+    every b in 0..throws.size { a == b or landing_slot(throws, a) != landing_slot(throws, b) }
+  }
+
+  prove every slot in 0..throws.size {
+    landing_slot(pattern.throws, (start + slot) % throws.size)
+      == (start + landing_slot(throws, slot)) % throws.size
+  }
+}
+
+// A lock holds its beat's number and key, so a start mustn't bring any other throw there.
+pub fn Pattern.can_start_on(self, start: Int) -> Bool {
+  claim if result { same_locks(@throws, @started_on(start).throws) }
+  claim if 0 <= start < @throws.size and @throws.all(throw => not throw.is_locked) { result }
+
+  0 <= start < @throws.size and keeps_locks(@throws, @started_on(start).throws)
+}
+
 // The rule about one loop is enough for ever: throws on different beats, however many loops apart,
 // never come down together.
 pub proof fn never_collides(pattern: Pattern, a: Int, b: Int) {

@@ -54,6 +54,26 @@ pub fn notes(pattern: Pattern) -> List<Note> {
   found.sorted_by(note => note.tick)
 }
 
+// Starting a loop elsewhere keeps its rhythm: the same throws have notes, and counted from the old
+// start, each strikes when it did.
+pub proof fn start_keeps_rhythm(pattern: Pattern, start: Int, slot: Int) {
+  require 0 <= start < pattern.throws.size and 0 <= slot < pattern.throws.size
+
+  spec before = notes(pattern)
+  spec after = notes(pattern.started_on(start))
+  spec old_slot = (start + slot) % pattern.throws.size
+  claim before.any(note => note.slot == old_slot) == after.any(note => note.slot == slot)
+  claim every was in before {
+    every now in after {
+      if was.slot == old_slot and now.slot == slot {
+        was.tick == (start * ticks_per_beat + now.tick) % ticks_in_loop(pattern)
+      }
+    }
+  }
+
+  prove pattern.started_on(start).throws[slot].beats == pattern.throws[old_slot].beats
+}
+
 // What's heard, and when, whichever throws play it.
 pub fn melody(pattern: Pattern) -> List<(Int, Key)> {
   claim every note in result { 0 <= note.0 < ticks_in_loop(pattern) }
