@@ -139,6 +139,30 @@ pub fn mutate(swap: Swap) {
   if @pattern.can_swap(swap) { revise(@piece.with_pattern(@pattern.swapped(swap))) }
 }
 
+// Turns the loop so that the throw in `slot` is on its first beat, where it's picked.
+pub fn start_on(slot: Int) {
+  if not @pattern.can_start_on(slot) { return }
+  turned = @pattern.started_on(slot)
+  var moved = List<Text>()
+  for place, throw in turned.throws {
+    if throw.key != @pattern.throw_on(slot + place).key { moved.push("{place + 1}") }
+  }
+
+  revise(@piece.with_pattern(turned))
+  @selected = 0
+  if not moved.is_empty() { toasts.show(out_of_reach(moved)) }
+}
+
+fn out_of_reach(beats: [Text]) -> Text {
+  if beats is [only] {
+    return "Beat {only} can’t reach its key from the other hand, so it takes the nearest."
+  }
+
+  last = beats.size - 1
+  "Beats {beats[..last].join(", ")} and {beats[last]} can’t reach their keys from the other hand, "
+    + "so they take the nearest."
+}
+
 pub fn regrow() { grow(@recipe) }
 
 pub fn grow(wanted: Recipe) {

@@ -15,6 +15,10 @@
   justify-content: space-between;
 }
 
+.story {
+  flex: 1;
+}
+
 .keys {
   display: grid;
   grid-template-columns: repeat(auto-fit, minmax(2.4rem, 1fr));
@@ -41,5 +45,18 @@
   .inspector {
     padding-inline: 0;
     border-bottom: 1px solid var(--border);
+  }
+
+  /* The buttons get a row of their own, and room for a finger. */
+  .heading {
+    flex-wrap: wrap;
+  }
+
+  .story {
+    flex-basis: 100%;
+  }
+
+  .heading button {
+    min-height: 2.75rem;
   }
 }

@@ -1,5 +1,5 @@
-// Explains the throw that's picked, and lets it be aimed. With none picked, it explains the
-// numbers.
+// Explains the throw that's picked, and lets it be aimed or start the loop. With none picked, it
+// explains the numbers.
 import icons { Icon }
 import ../rules/keyboard { hand_on, last_key }
 import ../rules/pattern { Pattern, Throw, landing_slot }
@@ -9,15 +9,22 @@ import ../state/studio
 pub view Inspector() {
   <section id="inspector" class="inspector" aria-label="Throw" tabindex="-1">
     if studio.selection is some((slot, throw)) {
+      can_start = studio.pattern.can_start_on(slot)
       <div class="heading">
         <p class="story" role="status">
           <strong>"Beat {slot + 1}. "</strong>{story(studio.piece, slot)}
         </p>
+        <button class="small" disabled={slot == 0 or not can_start} on.click={start_here(slot)}>
+          <Icon name={icons.arrow_left_to_line}/>"Start here"
+        </button>
         <button class="ghost small" on.click={studio.toggle_selected(slot)}>
           <Icon name={icons.check}/>"Done"
         </button>
       </div>
       if throw.bounces() { <Keys slot={slot} throw={throw}/> }
+      if not can_start {
+        <p class="muted">"Locked throws stay on their beats. Unlock them to start here."</p>
+      }
     } else {
       <p>
         "Each number says how many beats pass before that ball is thrown again. "
@@ -26,6 +33,12 @@ pub view Inspector() {
       <p class="muted sum">{arithmetic(studio.pattern)}</p>
     }
   </section>
+}
+
+// The button dims, so the focus goes with the throw. That also scrolls a long score back to it.
+fn start_here(slot: Int) {
+  studio.start_on(slot)
+  Window.focus("throw-0")
 }
 
 fn arithmetic(pattern: Pattern) -> Text {

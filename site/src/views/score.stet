@@ -32,6 +32,7 @@ view Tile(slot: Int, throw: Throw) {
       <Icon name={if throw.is_locked { icons.lock } else { icons.lock_open }}/>
     </button>
     <button
+      id="throw-{slot}"
       class="plain throw"
       class.now={slot == @current_slot}
       aria-label="Beat {slot + 1}: {throw.beats}"
