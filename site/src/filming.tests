@@ -39,6 +39,14 @@ test "a video has whole loops from the top, with sound, even if the show was pau
   expect heard()[..33].join(" ") + " " == "C5 E5 G4 A5 F5 C5 A4 D4 G4 B4 D5 ".repeat(3)
 }
 
+test "a loop that's started elsewhere is filmed from its new start" {
+  tab = open_slowly()
+  for step in ["Beat 5: 6", "Start here", "Record a video"] { tab.click(step) }
+  wait(11s)
+  expect saved_names() == ["jugglers-piano-633534537531-sunny"]
+  expect heard()[..33].join(" ") + " " == "A5 F5 C5 A4 D4 G4 B4 D5 C5 E5 G4 ".repeat(3)
+}
+
 // Between them, these have a note on every tick of a loop.
 const turned_patterns = ["7531.efgh", "1753.hefg", "3175.ghef", "5317.fghe"]
 

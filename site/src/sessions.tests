@@ -20,6 +20,7 @@ type Step =
   | regrow
   | mutate
   | aim(place: u8, key: Key)
+  | start(place: u8)
   | balls(Balls)
   | highest(Highest)
   | length(Length)
@@ -46,6 +47,11 @@ fn perform(tab: BrowserTab, step: Step) {
     :aim(place, key) => {
       tab.click(css(".throws li:nth-child({Int(place) % length + 1}) .throw"))
       click_if_offered(tab, css(".keys button:nth-child({key + 1})"))
+      tab.click("Done")
+    }
+    :start(place) => {
+      tab.click(css(".throws li:nth-child({Int(place) % length + 1}) .throw"))
+      click_if_offered(tab, "Start here")
       tab.click("Done")
     }
     :balls(balls) => click_if_offered(tab, balls.with_noun("ball", "balls"))
@@ -165,6 +171,21 @@ test "they agree through long sessions of quick changes" {
   })
 
   tab = open_with_locks()
+  expect_agreement(tab, session)
+  expect_written_tune(tab)
+}
+
+// The sessions above begin with locks, which rule out most starts.
+test "they agree when the loop is started elsewhere, again and again" {
+  set_time_limit(120s)
+  var rng = random.new(each(0..3))
+  session = List.filled_by(12, turn => {
+    step: Step = if turn % 4 == 3 { :regrow } else { :start(u8(1 + rng.below(11))) }
+    (step, Frames(rng.below(16)))
+  })
+
+  tab = open_with_locks()
+  tab.click("Unlock all")
   expect_agreement(tab, session)
   expect_written_tune(tab)
 }
