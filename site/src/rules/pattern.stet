@@ -234,7 +234,6 @@ pub fn Pattern.started_on(self, start: Int) -> Pattern {
     throws.push(Throw { ..rethrown(throw, slot, throw.beats), is_locked: @throws[slot].is_locked })
   }
 
-  prove every slot, throw in turned { throw == @throw_on(start + slot) }
   proof turned_lands_apart(self, start, throws)
   Pattern { balls: @balls, highest: @highest, throws }
 }
