@@ -39,7 +39,7 @@ It’s written in Stet, whose pages are experimental, and has been tried only in
   rest follow in order round the loop, each with its number and its key, so the rhythm is the same.
   So are the balls, the highest throw, the length, the mood and the tempo.
 - A bounce that changes hands, and can’t reach its key any more, takes the nearest one that it can.
-  A notice names each note that moved.
+  A notice names those beats.
 - Locks stay on their beats. The button is dimmed, with the reason, unless each locked beat would
   get a throw with the number and the key that it has now.
 - The throw stays picked, as beat 1, where the button is dimmed. The focus goes to it in the score.
@@ -78,9 +78,10 @@ It’s written in Stet, whose pages are experimental, and has been tried only in
 | A note sounds only when a ball hits its key. | A step of the performance reports a ball exactly when it’s due on its key. The page asks the speaker for one note for each such strike, of that key and in the mood that’s in force, and for none while it’s muted. Nothing else asks for a note. | That the ball is drawn on the key at that moment. That the speaker starts the sound that it’s asked for, in tune and in time. |
 | The score and the WAV file have the tune that she plays. | Both are written from a list that has one note for each bounce, on the tick and the key that the throw strikes. | That they show and play that list. |
 | A mutation swaps two landing times, and changes the tune. | It changes just those two throws. The offers are all the allowed swaps whose tune isn’t the present loop, as it is or begun any number of half beats later, and no others. | That every swap is allowed unless it’s too high or touches a lock, and that the page lists the offers. That the tunes which are compared are those that a performance plays. |
-| No mutation that’s offered disturbs a locked throw. | Of every offer. The page’s functions that mutate, regrow, aim, take a typed pattern and set the mood or the tempo all keep the locked throws. | That each button calls the right one, and that a choice is dimmed only if no pattern could fit around the locks. |
+| No mutation that’s offered disturbs a locked throw. | Of every offer. The page’s functions that mutate, regrow, aim, start the loop elsewhere, take a typed pattern and set the mood or the tempo all keep the locked throws. | That each button calls the right one, and that a choice is dimmed only if no pattern could fit around the locks. |
 | A locked throw is really made. | On its beat, at its height and its key, even while she works her way into a changed pattern. | |
-| She works her way into a change, with the balls in the air. | She always can, if the balls and the length are the same and no lock is added. Mutating, regrowing and aiming add none. Each ball keeps its landing and its key as she does. | That the balls are drawn on the stage throughout, that she’s in the new pattern within 18 beats, and that a new length or lock makes her cut only if there’s no way to make the locked throws. |
+| She works her way into a change, with the balls in the air. | She always can, if the balls and the length are the same and no lock is added. Mutating, regrowing, aiming and starting elsewhere add none. Each ball keeps its landing and its key as she does. | That the balls are drawn on the stage throughout, that she’s in the new pattern within 18 beats, and that a new length or lock makes her cut only if there’s no way to make the locked throws. |
+| Starting elsewhere keeps the throws in order round the loop, and their rhythm. | The turned pattern has the same balls, highest throw and length, and the same numbers in order from the new start. Each throw has its own key, or else the nearest in reach. The same throws have notes, at the same times round the loop. With no locks, every start is allowed. | That the button turns the loop to the throw that’s picked, and keeps the mood and the tempo. That one Undo brings the piece back exactly. That a start is allowed if it leaves the locked beats as they were, and that the notice names the right beats. |
 | A routine has up to six acts, with the same balls. | Of every routine, whether it was built, saved or linked. An act is refused only if it doesn’t fit or is there already. | That an act is moved to where it’s dropped, and that the page gives the reason for a refusal. |
 | A routine is one valid pattern all the way round. | Any acts and their bridges make one pattern, with the acts’ number of balls. So the rules above about collisions, the average, reach and notes hold of it too. | |
 | Every throw of every act is made as written. | That pattern has each act in order, with its number of whole loops, its keys, its mood and its tempo, and nothing else but bridges. A performance that’s cut to a pattern makes no other throw. | That the page always cuts to a routine, and that the written routine, the flags and the recordings show and time that pattern. |
