@@ -72,46 +72,47 @@ It’s written in Stet, whose pages are experimental, and has been tried only in
 |-|-|-|
 | No two balls reach a hand on the same beat. | Of every pattern, however it was made and over any number of loops. Also of the balls in play, even while the pattern changes under them. | That they’re drawn where the rules put them. |
 | The throws average exactly to the ball count. | Of every pattern. A performance always has exactly that many balls in play, and drops none. | That they’re all drawn. |
-| No throw is above the highest throw. | Of every pattern, and of each throw that she makes on the way into one. A ball that’s already in the air finishes its flight. | |
+| No throw is above the highest throw. | Of every pattern, and of each throw that she makes on the way into one. A ball that’s already in the air finishes its flight. Typing a higher pattern raises the highest throw. A routine has one for all its acts and bridges, so a bridge may go higher than the act before it. | |
 | A piece’s loop has at most 16 beats. | Of every piece, whether it was grown, changed, typed, saved or linked. | That typing a longer pattern gets the reason. |
 | A bounce is aimed at a key within reach. | Of every pattern, and of every ball in play. | That a 5 reaches five keys either side of its hand, and so on. |
-| A note sounds only when a ball hits its key. | A step of the performance reports a ball exactly when it’s due on its key. The page asks the speaker for one note for each such strike, of that key and in the mood that’s in force, and for none while it’s muted. Nothing else asks for a note. | That the ball is drawn on the key at that moment. That the speaker starts the sound that it’s asked for, in tune and in time. |
-| The score and the WAV file have the tune that she plays. | Both are written from a list that has one note for each bounce, on the tick and the key that the throw strikes. | That they show and play that list. |
-| A mutation swaps two landing times, and changes the tune. | It changes just those two throws. The offers are all the allowed swaps whose tune isn’t the present loop, as it is or begun any number of half beats later, and no others. | That every swap is allowed unless it’s too high or touches a lock, and that the page lists the offers. That the tunes which are compared are those that a performance plays. |
-| No mutation that’s offered disturbs a locked throw. | Of every offer. The page’s functions that mutate, regrow, aim, start the loop elsewhere, take a typed pattern and set the mood or the tempo all keep the locked throws. | That each button calls the right one, and that a choice is dimmed only if no pattern could fit around the locks. |
+| A note sounds only when a ball hits its key. | Each time a ball is due on its key, the page asks the speaker for that key’s note, once, in the mood that’s in force. It asks for no other note, and for none while it’s muted. | That the ball is drawn on the key at that moment. That the speaker starts the sound that it’s asked for, in tune and in time. |
+| The score and the WAV file have the tune that she plays. | A pattern’s list of notes has one for each bounce, at the time and on the key that the ball strikes. | That the score shows that list, and that the WAV file plays it. |
+| A mutation swaps two landing times, and changes the tune. | It changes just those two throws. An allowed swap is offered if, and only if, its tune is new. The same tune begun at another point isn’t new. | That every swap is allowed unless it’s too high or touches a lock, and that the page lists the offers. That the tunes which are compared are those that a performance plays. |
+| No mutation that’s offered disturbs a locked throw. | Of every offer. Regrowing, aiming, starting elsewhere, typing a pattern and setting the mood or the tempo keep the locked throws too. What’s kept is the beat, the height and the step in the scale, so a new mood may still retune the note. | That each button makes the change that it names, and that a choice is dimmed only if no pattern could fit around the locks. |
 | A locked throw is really made. | On its beat, at its height and its key, even while she works her way into a changed pattern. | |
-| She works her way into a change, with the balls in the air. | She always can, if the balls and the length are the same and no lock is added. Mutating, regrowing, aiming and starting elsewhere add none. Each ball keeps its landing and its key as she does. | That the balls are drawn on the stage throughout, that she’s in the new pattern within 18 beats, and that a new length or lock makes her cut only if there’s no way to make the locked throws. |
-| Starting elsewhere keeps the throws in order round the loop, and their rhythm. | The turned pattern has the same balls, highest throw and length, and the same numbers in order from the new start. Each throw has its own key, or else the nearest in reach. The same throws have notes, at the same times round the loop. With no locks, every start is allowed. | That the button turns the loop to the throw that’s picked, and keeps the mood and the tempo. That one Undo brings the piece back exactly. That a start is allowed if it leaves the locked beats as they were, and that the notice names the right beats. |
-| A routine has up to six acts, with the same balls. | Of every routine, whether it was built, saved or linked. An act is refused only if it doesn’t fit or is there already. | That an act is moved to where it’s dropped, and that the page gives the reason for a refusal. |
-| A routine is one valid pattern all the way round. | Any acts and their bridges make one pattern, with the acts’ number of balls. So the rules above about collisions, the average, reach and notes hold of it too. | |
+| She works her way into a change, with the balls in the air. | There’s always a way in, if the balls and the length are the same and no lock is added. Mutating, regrowing, aiming and starting elsewhere add none. On the way, each ball in the air keeps its landing and its key. | That the page takes that way while she’s playing, and doesn’t cut straight to the new pattern. That the balls stay on the stage, and that she’s in the new pattern within 18 beats. That a new length or lock makes her cut only if she’d otherwise miss a locked throw. |
+| Starting elsewhere keeps the throws in order round the loop, and their rhythm. | The turned pattern has the same balls, highest throw and length, and the same numbers in order from the new start. Each throw has its own key, or else the nearest in reach, so the tune may change. The same throws have notes, at the same times round the loop. With no locks, every start is allowed. | That the button turns the loop to the throw that’s picked, and keeps the mood and the tempo. That one Undo brings the piece back exactly. That a start is allowed if it leaves the locked beats as they were, and that the notice names the right beats. |
+| A routine has up to six acts, with the same balls. | Of every routine, whether it was built, saved or linked. An act is refused only if the routine is full, has another number of balls, or has that very act already. The same piece may be added again. | That an act is moved to where it’s dropped, and that the page gives the reason for a refusal. |
+| A routine is one valid pattern all the way round. | Once their bridges are found, any acts make one pattern, with the acts’ number of balls. So the rules above about collisions, the average, reach and notes hold of it too. | That a bridge is always found. |
 | Every throw of every act is made as written. | That pattern has each act in order, with its number of whole loops, its keys, its mood and its tempo, and nothing else but bridges. A performance that’s cut to a pattern makes no other throw. | That the page always cuts to a routine, and that the written routine, the flags and the recordings show and time that pattern. |
-| A bridge is the shortest and lowest that leads into the next act. | It has an even number of beats, and leaves the balls due as the next act needs them. Each bounce has the key that it should borrow. | That there always is one, and that none is shorter or lower. That’s tested against a search, between every two ways for the balls to be due. |
+| A bridge is the shortest and lowest that leads into the next act. | It has an even number of beats, and leaves the balls due as the next act needs them. Each bounce has the key that it should borrow. | That none is shorter or lower. That’s tested against a search, between every two ways for the balls to be due. |
 
 The proofs stop at these places:
 
-- Those about the speaker and the page’s functions rely on Stet’s experimental model of a page.
-- Those about a performance are about the pattern that it was last given. That the page gives it the
-  one in the score or the written routine is checked after each event in every page test, but isn’t
-  proved.
-- Those about regrowing, typing and the page’s functions say what’s kept, and would allow a change
-  that did nothing. That a regrown pattern is new and has a tune, and that a typed one is juggled as
-  it’s written or refused for a throw of ten, are only tested.
+- What’s proved of the speaker, and of what the controls do, relies on Stet’s experimental model of
+  a page.
+- What’s proved of her juggling is about the pattern that she was last given. That it’s the one in
+  the score or the written routine is checked after each event in every page test, but isn’t proved.
+- The proofs about regrowing, typing and the controls say what’s kept, and would allow a change that
+  did nothing. That a regrown pattern is new and has a tune, and that a typed one is juggled as it’s
+  written or refused for a throw of ten, are only tested.
 - Locking, unlocking, Undo, Redo and opening another piece may change the locks. So could new code
   in state/studio.stet that set the piece without calling `revise`.
-- A claim says nothing about a call that panics.
+- A proof says nothing about an action that stops with an internal error, which Stet calls a panic.
 
-Some rules hold because they’re checked on every call. The plain pattern that growing starts with,
-and one that’s typed, saved or linked, goes through a check that’s proved to let every good pattern
-in, and no bad one. The first two are also checked against the locks, and refused if they disturb
-one. A grown or a mutated pattern needs no check, since it’s proved valid from the one that it was
-swapped from.
+Some rules hold because they’re checked on every call. A pattern that’s typed, saved or linked goes
+through a check that’s proved to let every good pattern in, and no bad one. So does the plain pattern
+that regrowing begins with. That one and a typed one are also refused if they disturb a lock. Swapping
+landings and starting elsewhere need no such check, since they’re proved to keep a pattern valid.
 
 Random sessions of clicks test that the locks hold, and that the stage, the score and the sound
 agree from frame to frame. test/speaker.py listens to the built page in Chromium, for each sound’s
 pitch, voice, loudness, side and time as the mood changes. It needs Python.
 
-Saving, links, two tabs at once, Undo and the layout are tested, for pieces and for routines. That a friend’s link never costs
-her own piece without warning is tested with each control and in random sessions, and isn’t proved.
+Saving, links, two tabs at once, Undo and the layout are only tested, for pieces and for routines.
+So is the rule that a friend’s link never costs her own piece without warning. That rule fails today
+after the browser’s Back or Forward, and doesn’t cover a piece from another tab. REVIEWS.md has both
+cases.
 
 Filming is tested with a stand-in for the browser’s recorder, and test/video.py records real videos
 and checks that each note is in them on time. test/picture.py films the opening piece, and checks
