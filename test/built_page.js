@@ -9,7 +9,8 @@ async function until(find) {
 
 async function click(label) {
   const buttons = () => [...document.querySelectorAll("button")];
-  (await until(() => buttons().find((button) => button.textContent === label))).click();
+  const isNamed = (button) => [button.textContent, button.ariaLabel].includes(label);
+  (await until(() => buttons().find(isNamed))).click();
   await settle();
 }
 

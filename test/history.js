@@ -1,0 +1,52 @@
+// Runs in each page before its own code, for history.py, which gives it `steps`. They go from page
+// to page in one tab, so what has been seen so far is kept in the tab's storage.
+
+let copied;
+navigator.clipboard.writeText = async (text) => (copied = text);
+
+const nextShowing = () => new Promise((resolve) => addEventListener("pageshow", resolve, { once: true }));
+const all = (selector) => [...document.querySelectorAll(selector)];
+
+// The browser's own buttons, each of which gives false if it's dimmed.
+const moves = {
+  back: () => navigation.canGoBack && history.back(),
+  forward: () => navigation.canGoForward && history.forward(),
+  reload: () => location.reload(),
+};
+
+// Gives true if the tab left this page, and the browser has now brought it back from its cache.
+async function take(step) {
+  if (step in moves || step.startsWith("/")) {
+    const move = moves[step] ?? (() => location.assign(step));
+    return move() !== false && (await nextShowing()).persisted;
+  }
+
+  await click(step);
+  return false;
+}
+
+async function look() {
+  await settle();
+  const notices = all(".toast").map((toast) => toast.textContent);
+  copied = null;
+  await click("Link");
+  const link = await until(() => copied);
+  return {
+    address: location.pathname + location.search,
+    piece: link.split("=")[1],
+    canUndo: !document.querySelector("[aria-label=Undo]").disabled,
+    shelf: JSON.parse(localStorage.shelf ?? '{"pieces":[]}').pieces,
+    cards: all(".shelf input").map((field) => field.value),
+    notices,
+  };
+}
+
+async function listen() {
+  await nextShowing();
+  for (let isRestored = false; ; ) {
+    const seen = [...JSON.parse(sessionStorage.seen ?? "[]"), { isRestored, ...(await look()) }];
+    if (seen.length > steps.length) return { seen };
+    sessionStorage.seen = JSON.stringify(seen);
+    isRestored = await take(steps[seen.length - 1]);
+  }
+}
