@@ -27,7 +27,7 @@ async function take(step) {
 
 async function look() {
   await settle();
-  const notices = all(".toast").map((toast) => toast.textContent);
+  const notices = all(".toast[data-kind=success]").map((toast) => toast.textContent);
   copied = null;
   await click("Link");
   const link = await until(() => copied);
@@ -41,12 +41,13 @@ async function look() {
   };
 }
 
+// `leftWith` is the piece that a page from the cache had as the tab left it.
 async function listen() {
   await nextShowing();
-  for (let isRestored = false; ; ) {
-    const seen = [...JSON.parse(sessionStorage.seen ?? "[]"), { isRestored, ...(await look()) }];
+  for (let leftWith = null; ; ) {
+    const seen = [...JSON.parse(sessionStorage.seen ?? "[]"), { leftWith, ...(await look()) }];
     if (seen.length > steps.length) return { seen };
     sessionStorage.seen = JSON.stringify(seen);
-    isRestored = await take(steps[seen.length - 1]);
+    leftWith = (await take(steps[seen.length - 1])) ? seen.at(-1).piece : null;
   }
 }

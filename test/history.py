@@ -3,6 +3,7 @@
 
 Chromium brings a page back from its cache just as it was left. A page test always loads it afresh.
 """
+import random
 import sys
 
 sys.dont_write_bytecode = True
@@ -10,6 +11,7 @@ from built_page import expect, listen
 
 FRIENDS = "fiery.easy.5.5313.hfgi"
 LINK = f"/?piece={FRIENDS}"
+OPENING = "sunny.lively.7.753163353453.kmeibhfgeijh"
 MAKE_HERS = ["Smoky", "Lock beat 2"]
 HERS = "smoky.lively.7.753163353453.kMeibhfgeijh"
 
@@ -17,7 +19,7 @@ HERS = "smoky.lively.7.753163353453.kMeibhfgeijh"
 def walk(address, steps):
     """Gives what a new browser shows at `address`, and after each step."""
     seen = listen(["history.js"], address, steps=steps)["seen"]
-    expect(f"{steps}: whether any page came from the cache", any(it["isRestored"] for it in seen), True)
+    expect(f"{steps}: whether any page was cached", any(it["leftWith"] for it in seen), True)
     return seen
 
 
@@ -36,6 +38,37 @@ def check_own_page_has_hers():
     expect("the shelf after Wild", wild["shelf"], [])
 
 
+MOODS = ["Sunny", "Dreamy", "Smoky", "Wistful", "Spooky", "Fiery"]
+MOVES = ["/", LINK, "/?piece=smoky.easy.5.4444.efgh", "reload", *["back", "forward"] * 3]
+
+
+def check_random_walk(seed):
+    """However she reaches a page, hers is the tab's latest piece, and only that is ever shelved."""
+    rng = random.Random(seed)
+    steps = [rng.choice(rng.choice([MOVES, MOVES, [*MOODS, "Undo"]])) for _ in range(40)]
+    seen = walk("/", steps)
+    own, shelf = OPENING, []
+    for count, (step, before, after) in enumerate(zip(steps, seen, seen[1:]), 1):
+        where = f"{steps[:count]}: "
+        was_link, linked = before["address"] != "/", after["address"].partition("=")[2]
+        if step in MOVES:
+            expect(where + "the piece", after["piece"], linked or own)
+            if linked:
+                expect(where + "whether Undo leads to hers", after["canUndo"], linked != own)
+            elif after["leftWith"] not in (None, own):
+                expect(where + "whether Undo leads to an older piece", after["canUndo"], False)
+        elif after["piece"] != before["piece"]:
+            if was_link and step == "Undo":
+                expect(where + "the piece", after["piece"], own)
+            elif was_link and own not in [OPENING, before["piece"], *shelf]:
+                shelf.insert(0, own)
+            own = after["piece"]
+        expect(where + "the shelf", [it["code"] for it in after["shelf"]], shelf)
+        expect(where + "the cards", after["cards"], [it["name"] for it in after["shelf"]])
+
+
+for seed in range(6):
+    check_random_walk(seed)
 check_link_shelves_hers(LINK, ["/", *MAKE_HERS, "back"])
 check_link_shelves_hers("/", [LINK, "back", *MAKE_HERS, "forward"])
 check_link_shelves_hers("/", ["Dreamy", LINK, "/", *MAKE_HERS, "back"])
