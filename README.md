@@ -110,9 +110,8 @@ agree from frame to frame. test/speaker.py listens to the built page in Chromium
 pitch, voice, loudness, side and time as the mood changes. It needs Python.
 
 Saving, links, two tabs at once, Undo and the layout are only tested, for pieces and for routines.
-So is the rule that a friend’s link never costs her own piece without warning. That rule fails today
-after the browser’s Back or Forward, and doesn’t cover a piece from another tab. REVIEWS.md has both
-cases.
+So is the rule that a friend’s link never costs her own piece without warning. It doesn’t cover a
+piece from another tab. test/history.py takes random walks through Chromium’s Back and Forward.
 
 Filming is tested with a stand-in for the browser’s recorder, and test/video.py records real videos
 and checks that each note is in them on time. test/picture.py films the opening piece, and checks
@@ -153,6 +152,8 @@ slow/longest_video.py films that routine in real time, so it’s run only by han
 - Each tab keeps its own piece through a reload, and a new tab opens on the last one that she
   changed. So of two pieces in two tabs, the one that was changed earlier ends with its tab, unless
   it’s on the shelf.
+- After the browser’s Back or Forward, hers is the tab’s latest piece, as it is after a reload. If
+  she has changed it since that page was left, Undo there starts afresh.
 - Undo doesn’t outlast a reload, and doesn’t cover the shelf. Removing a piece is final after ten
   seconds, which is how long “Put it back” lasts.
 - A piece from a link takes the place of hers only once she changes it, opens another from the

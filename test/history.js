@@ -14,6 +14,14 @@ const moves = {
   reload: () => location.reload(),
 };
 
+function fillStorage() {
+  for (let size = 1 << 23; size > 0; size >>= 1) {
+    try {
+      localStorage.filler = (localStorage.filler ?? "") + "x".repeat(size);
+    } catch {}
+  }
+}
+
 // Gives true if the tab left this page, and the browser has now brought it back from its cache.
 async function take(step) {
   if (step in moves || step.startsWith("/")) {
@@ -21,13 +29,14 @@ async function take(step) {
     return move() !== false && (await nextShowing()).persisted;
   }
 
-  await click(step);
+  if (step === "fill the storage") fillStorage();
+  else await click(step);
   return false;
 }
 
 async function look() {
   await settle();
-  const notices = all(".toast[data-kind=success]").map((toast) => toast.textContent);
+  const notices = all(".toast").map((toast) => toast.textContent);
   copied = null;
   await click("Link");
   const link = await until(() => copied);

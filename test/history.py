@@ -38,6 +38,14 @@ def check_own_page_has_hers():
     expect("the shelf after Wild", wild["shelf"], [])
 
 
+def check_warning_stays_true():
+    steps = [*MAKE_HERS, "fill the storage", LINK, "Wild", LINK, "Undo", "Sunny", "back", "Undo"]
+    *_, back, undone = walk("/", steps)
+    expect("the piece after Back", back["piece"], "sunny.wild.5.5313.hfgi")
+    expect("the warnings", sum("Undo still has it." in it for it in back["notices"]), 1)
+    expect("the piece that Undo has", undone["piece"], HERS)
+
+
 MOODS = ["Sunny", "Dreamy", "Smoky", "Wistful", "Spooky", "Fiery"]
 MOVES = ["/", LINK, "/?piece=smoky.easy.5.4444.efgh", "reload", *["back", "forward"] * 3]
 
@@ -73,3 +81,4 @@ check_link_shelves_hers(LINK, ["/", *MAKE_HERS, "back"])
 check_link_shelves_hers("/", [LINK, "back", *MAKE_HERS, "forward"])
 check_link_shelves_hers("/", ["Dreamy", LINK, "/", *MAKE_HERS, "back"])
 check_own_page_has_hers()
+check_warning_stays_true()

@@ -37,9 +37,10 @@ fn keep(piece: Piece) -> Text {
   })
 }
 
-// Keeps her own piece for her, since a friend's is about to take its place.
-pub fn rescue(own: Piece) {
-  if stored()?.has(own.code()) == true { return }
+// Keeps her own piece for her, since a friend's is about to take its place. Returns false if
+// the shelf couldn't be saved.
+pub fn rescue(own: Piece) -> Bool {
+  if stored()?.has(own.code()) == true { return true }
   name = keep(own)
   if @saved.has_failed {
     toasts.show(
@@ -50,6 +51,8 @@ pub fn rescue(own: Piece) {
   } else {
     toasts.show("Your own piece is on your shelf, as “{name}”.", kind: :success)
   }
+
+  not @saved.has_failed
 }
 
 // The shelf that a reload would find. Once a save has failed, the slot can't tell what that is.

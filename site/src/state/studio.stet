@@ -1,5 +1,4 @@
 // The piece that's being worked on, and each way to change it.
-import page { StorageArea }
 import random
 import router
 import extra/undo
@@ -11,10 +10,11 @@ import ../rules/mood { Mood }
 import ../rules/notation { read_pattern }
 import ../rules/pattern { Swap, keeps_locks }
 import ../rules/piece { Piece, Tempo, opening }
+import ./drafts
 import ./program
 import ./shelf
 
-pub var piece = linked_piece() else draft() else opening()
+pub var piece = first_piece()
 pub live pattern = @piece.pattern
 pub live recipe = recipe_of(@pattern)
 
@@ -31,30 +31,46 @@ pub live can_redo = @history.can_redo()
 // Her own piece, for as long as the history starts with the step from it to a linked one.
 var before_link: Piece? = none
 
+// The pieces that couldn't be shelved. She has been told that Undo has them.
+var unkept = List<Piece>()
+
 fn linked_piece() -> Piece? { Piece.from_code(try router.query("piece")) }
 
-// Her own piece: this tab's, or in a new tab, the last one that she changed.
-fn draft() -> Piece? { draft_in(:session) else draft_in(:local) }
+fn first_piece() -> Piece { linked_piece() else drafts.own() else opening() }
 
-fn draft_in(area: StorageArea) -> Piece? { Piece.from_code(try Storage.get(area, "draft")) }
-
-// It's the shelf that promises to keep a piece, so a failure isn't worth a notice at every change.
-fn save_draft(area: StorageArea) { _ = Storage.set(area, "draft", @piece.code()) }
+// After Back or Forward, a browser may show a page just as it was left, though she has worked on in
+// another since.
+task follow_draft {
+  arrive()
+  loop {
+    await Window.wait_for(["pageshow"])
+    if drafts.look_again() { start_over() }
+  }
+}
 
 // A linked piece stays in the address, and out of the drafts, until she changes it.
-task arrive {
+fn arrive() {
   if linked_piece() is none {
     if router.query("piece") is not none {
       toasts.show("That link is damaged, so its piece couldn’t be opened.", kind: :error)
       router.replace("/")
     }
 
-    save_draft(:session)
-  } else if draft() is some(own) and own != @piece {
+    drafts.save_for_tab(@piece)
+  } else if drafts.own() is some(own) and own != @piece {
     @history.record(own)
     @before_link = own
     toasts.show("Opened a shared piece. Undo brings back your own.")
   }
+}
+
+fn start_over() {
+  @piece = first_piece()
+  @selected = none
+  @before_link = none
+  @history.clear()
+  for promised in @unkept { @history.record(promised) }
+  arrive()
 }
 
 // Puts another piece on the stage, with its own locks in place of this one's.
@@ -94,14 +110,13 @@ pub fn step_forward() {
 }
 
 fn shelve_own() {
-  if @before_link is some(own) and own != opening() { shelf.rescue(own) }
+  if @before_link is some(own) and own != opening() and not shelf.rescue(own) { @unkept.push(own) }
 }
 
 fn settle_change() {
   program.back_to_piece()
   if @selected is some(slot) and slot >= @pattern.length() { @selected = none }
-  save_draft(:session)
-  save_draft(:local)
+  drafts.save(@piece)
 
   // With the link still in the address, a reload would undo the change.
   if router.query("piece") is not none { router.replace("/") }

@@ -1,0 +1,27 @@
+// Where her piece is saved. Each tab has a draft, and a new tab opens on one that they all share.
+import page { StorageArea }
+import ../rules/piece { Piece }
+
+// Her own piece: this tab's, or in a new tab, the last one that she changed.
+pub fn own() -> Piece? { read(:session) else read(:local) }
+
+// What that was when this page last looked at it or saved it.
+var seen = own()
+
+// Returns true if another page has changed her piece since then.
+pub fn look_again() -> Bool { replace(edit @seen, own()) != @seen }
+
+pub fn save_for_tab(piece: Piece) {
+  write(:session, piece)
+  @seen = own()
+}
+
+pub fn save(piece: Piece) {
+  write(:local, piece)
+  save_for_tab(piece)
+}
+
+fn read(area: StorageArea) -> Piece? { Piece.from_code(try Storage.get(area, "draft")) }
+
+// It's the shelf that promises to keep a piece, so a failure isn't worth a notice at every change.
+fn write(area: StorageArea, piece: Piece) { _ = Storage.set(area, "draft", piece.code()) }
