@@ -73,6 +73,12 @@ pub fn fill_shelf(tab: BrowserTab, letters: Str) {
   tab.store(:local, "shelf", "\{\"pieces\":[{pieces.join(",")}],\"count\":{pieces.size}}")
 }
 
+pub fn shelf_names(tab: BrowserTab) -> List<Text> {
+  List.filled_by(tab.count(css(".shelf li")), place => {
+    tab.value(css(".shelf li:nth-child({place + 1}) input"))
+  })
+}
+
 // Adds acts such as "A2 B1", which is two loops of A and then one of B.
 pub fn add_acts(tab: BrowserTab, words: Str) {
   for word in words.words() {

@@ -1,6 +1,6 @@
 // Neither a kept piece nor another tab costs her the piece that she was working on.
 import test_tabs { BrowserTab, css, open_tab, wait }
-import ./helpers { DarkProjector, piece_in }
+import ./helpers { DarkProjector, piece_in, shelf_names }
 import ./stage/projector { Projector }
 
 with test_tabs, Projector = DarkProjector {}
@@ -12,12 +12,6 @@ fn click_all(tab: BrowserTab, steps: [Str]) {
 }
 
 fn make_hers(tab: BrowserTab) { click_all(tab, ["Smoky", "Lock beat 2"]) }
-
-fn names(tab: BrowserTab) -> List<Text> {
-  List.filled_by(tab.count(css(".shelf li")), place => {
-    tab.value(css(".shelf li:nth-child({place + 1}) input"))
-  })
-}
 
 // The opening piece is on the shelf as "Sunny no. 1", and hers is on the stage.
 fn open_beside_kept() -> BrowserTab {
@@ -33,9 +27,9 @@ test "performing a kept piece puts hers on the shelf, once, and she can still we
   expect tab.is_visible("Your own piece is on your shelf, as “Smoky no. 2”.")
   tab.reload()
   click_all(tab, ["Perform Smoky no. 2", "Perform Sunny no. 1", "Perform Smoky no. 2"])
-  expect names(tab) == ["Smoky no. 2", "Sunny no. 1"] and piece_in(tab).code() == hers
+  expect shelf_names(tab) == ["Smoky no. 2", "Sunny no. 1"] and piece_in(tab).code() == hers
   click_all(tab, ["Remove Smoky no. 2", "Perform Sunny no. 1"])
-  expect names(tab) == ["Sunny no. 1"]
+  expect shelf_names(tab) == ["Sunny no. 1"]
 }
 
 test "a piece that she removed stays off the shelf until she has changed it" {
@@ -46,7 +40,7 @@ test "a piece that she removed stays off the shelf until she has changed it" {
   if each(false, true) { tab.reload() }
   changes = each<List<Str>>([], ["Easy"], ["Easy", "Lively"])
   click_all(tab, changes + ["Perform Sunny no. 1"])
-  expect names(tab)
+  expect shelf_names(tab)
     == if changes.is_empty() { ["Sunny no. 1"] } else { ["Smoky no. 4", "Sunny no. 1"] }
 }
 
@@ -54,7 +48,7 @@ test "hers is shelved even if she's looking at it through its own link" {
   tab = open_beside_kept()
   tab.visit("/?piece={hers}")
   tab.click("Perform Sunny no. 1")
-  expect names(tab) == ["Smoky no. 2", "Sunny no. 1"]
+  expect shelf_names(tab) == ["Smoky no. 2", "Sunny no. 1"]
 }
 
 test "if the shelf can't be saved, the kept piece is performed, and Undo has hers" {
