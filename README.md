@@ -161,6 +161,8 @@ slow/longest_video.py films that routine in real time, so it’s run only by han
   the shelf first, and a notice names it. It doesn’t if it’s there already, or is the opening piece
   or the linked one. If the shelf can’t be saved, the change goes ahead, and a warning stays up to
   say that only Undo has hers.
+- Performing a kept piece puts hers on the shelf first, in the same way. It doesn’t if she removed
+  hers from the shelf while it was on the stage, and hasn’t changed it since, even by Undo.
 - The show, and its sound, wait while the tab is hidden.
 - Performing the routine leaves Pause and the sound as they were, as performing a kept piece does.
   Asking for it again restarts it, and so cancels its video. A reload comes back to her piece.

@@ -19,7 +19,7 @@ fn take_step(tab: BrowserTab, step: Step, owed: [Text], edit rng: Rng) {
     :regrow => tab.click("Regrow")
     :undo => click_if_offered(tab, "Undo")
     :redo => click_if_offered(tab, "Redo")
-    :keep => click_if_offered(tab, "Keep this piece")
+    :keep => tab.press("k")
     :perform => click_if_offered(tab, css("{card} .perform"))
     :remove => click_if_offered(tab, css("{card} .icon"))
     :reload => tab.reload()

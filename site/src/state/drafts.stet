@@ -1,5 +1,6 @@
 // Where her piece is saved. Each tab has a draft, and a new tab opens on one that they all share.
 import page { StorageArea }
+import storage
 import ../rules/piece { Piece }
 
 // Her own piece: this tab's, or in a new tab, the last one that she changed.
@@ -11,12 +12,21 @@ var seen = own()
 // Returns true if another page has changed her piece since then.
 pub fn look_again() -> Bool { replace(edit @seen, own()) != @seen }
 
+pub fn has(piece: Piece) -> Bool { read(:session) == piece or read(:local) == piece }
+
+// Her piece's code, if it has been on the shelf since she last changed it.
+live kept = storage.slot<Text>("kept", "", area: :session, shows_notice: false)
+
+pub fn note_kept(piece: Piece) { @kept.set(piece.code()) }
+pub fn was_kept(piece: Piece) -> Bool { @kept.value == piece.code() }
+
 pub fn save_for_tab(piece: Piece) {
   write(:session, piece)
   @seen = own()
 }
 
 pub fn save(piece: Piece) {
+  @kept.set("")
   write(:local, piece)
   save_for_tab(piece)
 }

@@ -3,6 +3,7 @@ import json { Json }
 import storage
 import widgets/toasts
 import ../rules/piece { Piece }
+import ./drafts
 import ./studio
 
 pub data Kept { key code: Text, name: Text }
@@ -20,8 +21,18 @@ live saved = storage.slot(storage_key, Shelf {})
 pub live pieces = @saved.value.pieces
 pub live has_failed = @saved.has_failed
 
+live shows_current = @saved.value.has(studio.piece.code())
+
 // A slot goes on showing a change that it couldn't save, and that piece isn't safe yet.
-pub live has_current = not @saved.has_failed and @saved.value.has(studio.piece.code())
+pub live has_current = not @saved.has_failed and @shows_current
+
+// If the piece on the stage leaves the shelf after this, she has removed it, here or in another tab.
+task note_kept {
+  run while @shows_current
+  restart on studio.piece, @saved.has_failed
+
+  if is_stored(studio.piece) { drafts.note_kept(studio.piece) }
+}
 
 pub fn keep_current() { _ = keep(studio.piece) }
 
@@ -37,10 +48,10 @@ fn keep(piece: Piece) -> Text {
   })
 }
 
-// Keeps her own piece for her, since a friend's is about to take its place. Returns false if
+// Keeps her own piece for her, since another is about to take its place. Returns false if
 // the shelf couldn't be saved.
 pub fn rescue(own: Piece) -> Bool {
-  if stored()?.has(own.code()) == true { return true }
+  if is_stored(own) { return true }
   name = keep(own)
   if @saved.has_failed {
     toasts.show(
@@ -55,8 +66,11 @@ pub fn rescue(own: Piece) -> Bool {
   not @saved.has_failed
 }
 
-// The shelf that a reload would find. Once a save has failed, the slot can't tell what that is.
-fn stored() -> Shelf? { json.try_decode<Shelf>(try Storage.get(:local, storage_key)) }
+// Whether a reload would find it on the shelf. Once a save has failed, the slot can't tell.
+fn is_stored(piece: Piece) -> Bool {
+  text = Storage.get(:local, storage_key) else return false
+  json.try_decode<Shelf>(text)?.has(piece.code()) == true
+}
 
 pub fn rename(code: Str, name: Str) {
   @saved.change(shelf => {

@@ -76,6 +76,10 @@ fn start_over() {
 // Puts another piece on the stage, with its own locks in place of this one's.
 pub fn open(take other: Piece) {
   program.back_to_piece()
+
+  // A piece that has been on the shelf is either still there, or one that she's weeding out.
+  is_hers = linked_piece() is none or drafts.has(@piece)
+  if is_hers and other != @piece and not drafts.was_kept(@piece) { shelve(@piece) }
   change_to(other)
 }
 
@@ -110,7 +114,11 @@ pub fn step_forward() {
 }
 
 fn shelve_own() {
-  if @before_link is some(own) and own != opening() and not shelf.rescue(own) { @unkept.push(own) }
+  if @before_link is some(own) { shelve(own) }
+}
+
+fn shelve(own: Piece) {
+  if own != opening() and not shelf.rescue(own) { @unkept.push(own) }
 }
 
 fn settle_change() {
