@@ -1,5 +1,6 @@
 // Random sessions, with a ledger of the pieces that she has made and hasn't herself given up. Each
-// of those would outlast closing the browser, and nothing else is shelved unless she asks.
+// of those would outlast closing every tab, and no card that she didn't ask for comes without
+// cause.
 import random { Rng }
 import test_tabs { BrowserTab, css, open_tab }
 import ./helpers { DarkProjector, click_if_offered, piece_in, shelf_names }
@@ -9,11 +10,11 @@ import ./stage/projector { Projector }
 
 with test_tabs, Projector = DarkProjector {}
 
-type Step = regrow | undo | redo | keep | perform | remove | reload | link | go_home
+type Step = regrow | undo | redo | keep | perform | remove | reload | link | go_home | reopen
 
 const steps: List<Step> = Step.all + [:regrow, :regrow, :regrow, :perform, :perform]
 
-fn take_step(tab: BrowserTab, step: Step, owed: [Text], edit rng: Rng) {
+fn take_step(edit tab: BrowserTab, step: Step, owed: [Text], edit rng: Rng) {
   card = ".shelf li:nth-child({1 + rng.below(max(shelf_names(tab).size, 1))})"
   match step {
     :regrow => tab.click("Regrow")
@@ -29,6 +30,10 @@ fn take_step(tab: BrowserTab, step: Step, owed: [Text], edit rng: Rng) {
       tab.visit("/?piece={code}")
     }
     :go_home => tab.visit("/")
+    :reopen => {
+      tab.close()
+      tab = open_tab("/")
+    }
   }
 }
 
@@ -36,20 +41,25 @@ fn is_shelved(tab: BrowserTab, code: Str) -> Bool {
   (tab.stored(:local, "shelf") else "").contains("\"{code}\"")
 }
 
-test "whatever she does, no piece of hers is lost, and none is shelved without need" {
-  set_time_limit(120s)
-  var rng = random.new(each(0..4))
-  var owed = List<Text>()
-  tab = open_tab("/")
-  tab.click("Keep this piece")
+fn shared_draft(tab: BrowserTab) -> Text? { tab.stored(:local, "draft") }
+
+fn expect_ledger_kept(tab_count: Int, seed: Int) {
+  var rng = random.new(seed)
+  var tabs = List.filled_by(tab_count, _ => open_tab("/"))
+  var owed = List<Text>(), last_saver = 0
+  tabs[0].click("Keep this piece")
   for _ in 0..40 {
-    step = steps[rng.below(steps.size)]
+    (place, step) = (rng.below(tab_count), steps[rng.below(steps.size)])
+    edit tab = tabs[place]
     (before, was_link, names) = (piece_in(tab).code(), tab.address() != "/", shelf_names(tab))
     shelved = owed.filter(code => is_shelved(tab, code))
-    take_step(tab, step, owed, edit rng)
+    is_behind = last_saver != place and (was_link or shared_draft(tab) != before)
+    take_step(edit tab, step, owed, edit rng)
 
     after = piece_in(tab).code()
-    if step is :regrow | :undo | :redo and after != before {
+    is_change = step is :regrow | :undo | :redo | :perform and after != before
+    if is_change { last_saver = place }
+    if is_change and step != :perform {
       // She gives up the piece that she changes, but not one whose link she only looked at.
       if not (was_link and step == :undo) { owed.retain(code => code != before) }
       if after != opening().code() { owed.push(after) }
@@ -57,12 +67,21 @@ test "whatever she does, no piece of hers is lost, and none is shelved without n
       owed.retain(code => is_shelved(tab, code) or not shelved.has(code))
     }
 
-    expect owed.filter(code => not is_shelved(tab, code) and tab.stored(:local, "draft") != code)
-      == []
+    expect owed.filter(code => not is_shelved(tab, code) and shared_draft(tab) != code) == []
     for name in shelf_names(tab) {
       if names.has(name) or step == :keep { continue }
-      expect step is :perform | :redo or (was_link and step == :regrow)
+      expect is_change and (is_behind or step is :perform | :redo or (was_link and step == :regrow))
       expect tab.has_text(css(".toasts"), "is on your shelf, as “{name}”.")
     }
   }
+}
+
+test "whatever she does in one tab, no piece of hers is lost, and none is shelved without need" {
+  set_time_limit(120s)
+  expect_ledger_kept(1, each(0..4))
+}
+
+test "nor is one when she goes between tabs, and closes them" {
+  set_time_limit(120s)
+  expect_ledger_kept(each(2, 3), each(0..3))
 }
