@@ -110,8 +110,11 @@ agree from frame to frame. test/speaker.py listens to the built page in Chromium
 pitch, voice, loudness, side and time as the mood changes. It needs Python.
 
 Saving, links, two tabs at once, Undo and the layout are only tested, for pieces and for routines.
-So is the rule that a friend’s link never costs her own piece without warning. It doesn’t cover a
-piece from another tab. test/history.py takes random walks through Chromium’s Back and Forward.
+So are the rules that no link, kept piece, other tab, Back or Forward costs her her piece without
+warning, and that working on one piece in one tab never shelves anything. Random sessions in up to
+three tabs keep a ledger of her pieces, and test/history.py takes random walks through Chromium’s
+Back and Forward. A browser has no lock on its storage, so a tab may miss what another has saved in
+the last few milliseconds.
 
 Filming is tested with a stand-in for the browser’s recorder, and test/video.py records real videos
 and checks that each note is in them on time. test/picture.py films the opening piece, and checks
@@ -150,8 +153,12 @@ slow/longest_video.py films that routine in real time, so it’s run only by han
   seconds of whole loops. Changing the piece, pausing, muting or leaving the tab cancels it. It’s an
   MP4 or a WebM, as the browser allows.
 - Each tab keeps its own piece through a reload, and a new tab opens on the last one that she
-  changed. So of two pieces in two tabs, the one that was changed earlier ends with its tab, unless
-  it’s on the shelf.
+  changed.
+- If a change would save over a piece that another tab saved, and that this tab isn’t working from,
+  that piece goes on the shelf first, and a notice names it. It does whether or not the other tab is
+  still open, so going between two tabs can add a card each time. It doesn’t if it’s there already,
+  or is the opening piece. If the shelf can’t be saved, the change goes ahead, and a warning stays
+  up with that piece’s link, since Undo doesn’t have it.
 - After the browser’s Back or Forward, hers is the tab’s latest piece, as it is after a reload. If
   she has changed it since that page was left, Undo there starts afresh.
 - Undo doesn’t outlast a reload, and doesn’t cover the shelf. Removing a piece is final after ten

@@ -65,6 +65,11 @@ h2 {
   gap: 0.9rem;
 }
 
+/* A link in a toast would push its button off a phone's screen. */
+.toast {
+  overflow-wrap: anywhere;
+}
+
 /* The notice of a failed save would cover the warning that her own piece wasn't kept. */
 .save-failed .toasts {
   --toasts-inset: auto 1rem 5rem auto;

@@ -46,6 +46,14 @@ def check_warning_stays_true():
     expect("the piece that Undo has", undone["piece"], HERS)
 
 
+def check_own_draft_is_not_shelved():
+    """The longer piece fits in the tab's own storage, but not in what the tabs share."""
+    steps = [LINK, "Undo", "Smoky", "fill the storage", "16 beats", "Wild", "back", "Fiery", "reload", "Easy"]
+    seen = walk("/", steps)
+    expect("the cards", [card for it in seen for card in it["cards"]], [])
+    expect("the notices of the shelf", [text for it in seen for text in it["notices"] if "shelf" in text], [])
+
+
 MOODS = ["Sunny", "Dreamy", "Smoky", "Wistful", "Spooky", "Fiery"]
 MOVES = ["/", LINK, "/?piece=smoky.easy.5.4444.efgh", "reload", *["back", "forward"] * 3]
 
@@ -82,3 +90,4 @@ check_link_shelves_hers("/", [LINK, "back", *MAKE_HERS, "forward"])
 check_link_shelves_hers("/", ["Dreamy", LINK, "/", *MAKE_HERS, "back"])
 check_own_page_has_hers()
 check_warning_stays_true()
+check_own_draft_is_not_shelved()

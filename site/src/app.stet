@@ -5,6 +5,7 @@ import ./sound/speaker { Speaker, WebSpeaker }
 import ./stage/camera { Camera, WebCamera }
 import ./stage/projector { CanvasProjector, Projector }
 import ./state/commands
+import ./state/drafts
 import ./state/lineup
 import ./state/player
 import ./state/program
@@ -35,6 +36,9 @@ claim never uses studio.change_to except [
   studio.unlock_all,
   keeping.perform,
 ]
+
+// Nothing saves over the draft that the tabs share without first looking at whose piece it is.
+claim never uses drafts.save except [studio.settle_change]
 
 view Page() {
   <main

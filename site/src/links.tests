@@ -149,11 +149,12 @@ test "nothing is added while she only watches, or once she's back at work on her
   expect cards(tab).is_empty()
 }
 
-test "two tabs that each change a link shelve her piece once" {
+test "two tabs that each change a link shelve her piece once, and the first change once" {
   (one, other) = (open_link_over(hers), open_tab(link))
   one.click("Study")
   other.click("Wild")
-  expect cards(one) == ["4 balls · Dreamy · Lively"] and cards(other) == cards(one)
+  expect cards(one) == ["3 balls · Smoky · Study", "4 balls · Dreamy · Lively"]
+  expect cards(other) == cards(one)
 }
 
 test "if the shelf can't be saved, the change goes ahead, and she's told that Undo has hers" {

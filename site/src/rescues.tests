@@ -153,6 +153,17 @@ test "if the shelf can't be saved, the change goes ahead, and one warning has th
   expect shelf_names(tab) == ["Smoky no. 1"]
 }
 
+test "that warning fits a phone" {
+  tab = open_older_tab()
+  tab.click("Pause")
+  tab.resize(360, 740)
+  tab.set_storage_full(true)
+  tab.click("Wild")
+  wait(1s)
+  button = tab.bounding_box(css("[data-kind=warning] button"))
+  expect button.x + button.width <= 360.0
+}
+
 test "a tab whose draft couldn't be saved doesn't take its earlier one for another tab's" {
   tab = open_tab("/")
   make_hers(tab)

@@ -20,8 +20,23 @@ live kept = storage.slot<Text>("kept", "", area: :session, shows_notice: false)
 pub fn note_kept(piece: Piece) { @kept.set(piece.code()) }
 pub fn was_kept(piece: Piece) -> Bool { @kept.value == piece.code() }
 
+// The code of the shared draft, as this tab last saved it or worked from it. That's the same as the
+// tab's own draft, unless a save has failed.
+live base = storage.slot<Text>("base", "", area: :session, shows_notice: false)
+
+pub fn work_from(piece: Piece) {
+  if read(:local) == piece { @base.set(piece.code()) }
+}
+
+// The shared draft, if another tab saved it and this one isn't working from it.
+pub fn from_other_tab() -> Piece? {
+  shared = try read(:local)
+  if shared.code() == @base.value { none } else { shared }
+}
+
 pub fn save_for_tab(piece: Piece) {
   write(:session, piece)
+  work_from(piece)
   @seen = own()
 }
 

@@ -1,18 +1,22 @@
 // Takes what's on the stage out of the page, as numbers, a link or a sound file.
 import browser
 import widgets/toasts
+import ../rules/piece { Piece }
 import ../sound/wav { wav_of }
 import ./program
 import ./studio
 
 pub fn copy_numbers() { copy_text(program.show.numbers(), "the pattern") }
 
+fn here() -> Text { window.location.origin + window.location.pathname }
+
+pub fn link_to(piece: Piece) -> Text { "{here()}?piece={piece.code()}" }
+
 pub fn copy_link() {
-  here = window.location.origin + window.location.pathname
   if program.run is some(run) {
-    copy_text("{here}?routine={run.routine.code()}", "a link to this routine")
+    copy_text("{here()}?routine={run.routine.code()}", "a link to this routine")
   } else {
-    copy_text("{here}?piece={studio.piece.code()}", "a link to this piece")
+    copy_text(link_to(studio.piece), "a link to this piece")
   }
 }
 

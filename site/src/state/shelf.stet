@@ -2,7 +2,7 @@
 import json { Json }
 import storage
 import widgets/toasts
-import ../rules/piece { Piece }
+import ../rules/piece { Piece, opening }
 import ./drafts
 import ./studio
 
@@ -48,22 +48,14 @@ fn keep(piece: Piece) -> Text {
   })
 }
 
-// Keeps her own piece for her, since another is about to take its place. Returns false if
-// the shelf couldn't be saved.
-pub fn rescue(own: Piece) -> Bool {
-  if is_stored(own) { return true }
-  name = keep(own)
-  if @saved.has_failed {
-    toasts.show(
-      "Your own piece wasn’t kept, since the shelf couldn’t be saved. Undo still has it.",
-      kind: :warning,
-      duration: 0s,
-    )
-  } else {
-    toasts.show("Your own piece is on your shelf, as “{name}”.", kind: :success)
-  }
-
-  not @saved.has_failed
+// Keeps a piece for her, since another is about to take its place. The notice calls it `what`.
+// Returns false if the shelf couldn't be saved.
+pub fn rescue(piece: Piece, what: Str) -> Bool {
+  if piece == opening() or is_stored(piece) { return true }
+  name = keep(piece)
+  if @saved.has_failed { return false }
+  toasts.show("{what} is on your shelf, as “{name}”.", kind: :success)
+  true
 }
 
 // Whether a reload would find it on the shelf. Once a save has failed, the slot can't tell.

@@ -12,6 +12,7 @@ import ../rules/pattern { Swap, keeps_locks }
 import ../rules/piece { Piece, Tempo, opening }
 import ./drafts
 import ./program
+import ./sharing
 import ./shelf
 
 pub var piece = first_piece()
@@ -33,6 +34,9 @@ var before_link: Piece? = none
 
 // The pieces that couldn't be shelved. She has been told that Undo has them.
 var unkept = List<Piece>()
+
+// The last piece from another tab that couldn't be shelved. She needs only one warning of it.
+var warned_of: Piece? = none
 
 fn linked_piece() -> Piece? { Piece.from_code(try router.query("piece")) }
 
@@ -58,6 +62,7 @@ fn arrive() {
 
     drafts.save_for_tab(@piece)
   } else if drafts.own() is some(own) and own != @piece {
+    drafts.work_from(own)
     @history.record(own)
     @before_link = own
     toasts.show("Opened a shared piece. Undo brings back your own.")
@@ -99,6 +104,7 @@ fn change_to(take next: Piece) {
     @before_link = none
   }
 
+  drafts.work_from(@piece)
   @history.record(replace(edit @piece, next))
   settle_change()
 }
@@ -118,12 +124,26 @@ fn shelve_own() {
 }
 
 fn shelve(own: Piece) {
-  if own != opening() and not shelf.rescue(own) { @unkept.push(own) }
+  if shelf.rescue(own, "Your own piece") { return }
+  @unkept.push(own)
+  warn("Your own piece wasn’t kept, since the shelf couldn’t be saved. Undo still has it.")
 }
+
+// This tab's Undo never had that piece, so the warning is all that's left of it.
+fn shelve_other_tabs(other: Piece) {
+  what = "Your piece from another tab"
+  if shelf.rescue(other, what) or @warned_of == other { return }
+  @warned_of = other
+  link = sharing.link_to(other)
+  warn("{what} wasn’t kept, since the shelf couldn’t be saved. Here’s its link: {link}")
+}
+
+fn warn(text: Str) { toasts.show(text, kind: :warning, duration: 0s) }
 
 fn settle_change() {
   program.back_to_piece()
   if @selected is some(slot) and slot >= @pattern.length() { @selected = none }
+  if drafts.from_other_tab() is some(other) and other != @piece { shelve_other_tabs(other) }
   drafts.save(@piece)
 
   // With the link still in the address, a reload would undo the change.
