@@ -1,5 +1,8 @@
-// Runs in the page before its own code, for leftovers.py, which gives it `steps`. It takes them,
-// presses Video, and listens to the file.
+// Runs in the page before its own code, for leftovers.py, which gives it `rounds` and `isWhole`. It
+// takes each round's steps, presses Video, and listens to the whole file or to its opening.
+
+let recorder;
+watch(MediaRecorder, "start", (started) => (recorder = started));
 
 async function take(step) {
   const [notes, from] = [noteStarts.length, context?.currentTime];
@@ -8,11 +11,32 @@ async function take(step) {
   else await click(step);
 }
 
+const decode = async (file) =>
+  new OfflineAudioContext(1, 1, 44100).decodeAudioData(await file.arrayBuffer());
+
+// The recorder hands over nothing that can be played until its picture has got going too.
+async function filmOpening() {
+  const parts = [];
+  (await until(() => recorder)).addEventListener("dataavailable", ({ data }) => parts.push(data));
+  let sound;
+  while (!(sound?.duration > 0.5)) {
+    await take(0.2);
+    if (recorder.state === "recording") recorder.requestData();
+    sound = await decode(new Blob(parts)).catch(() => null);
+  }
+  document.querySelector(".filming button")?.click();
+  return sound;
+}
+
 async function listen() {
-  for (const step of steps) await take(step);
-  await click("Video");
-  const bytes = await (await until(() => film)).arrayBuffer();
-  const sound = await new OfflineAudioContext(1, 1, 44100).decodeAudioData(bytes);
-  const firstSound = sound.getChannelData(0).findIndex((sample) => Math.abs(sample) > 0.001);
-  return { silentSeconds: firstSound / sound.sampleRate, heard: onsetsIn(sound) };
+  const videos = [];
+  for (const steps of rounds) {
+    for (const step of steps) await take(step);
+    recorder = null;
+    await click("Video");
+    const sound = await (isWhole ? decode(await until(() => film)) : filmOpening());
+    const first = sound.getChannelData(0).findIndex((sample) => Math.abs(sample) > 0.001);
+    videos.push({ soundFrom: first < 0 ? null : first / sound.sampleRate, heard: onsetsIn(sound) });
+  }
+  return { videos };
 }

@@ -1,5 +1,6 @@
 #!/usr/bin/env python3
 """Records real videos in Chromium while notes are ringing, and checks that none of those get in."""
+import random
 import sys
 
 sys.dont_write_bytecode = True
@@ -13,12 +14,37 @@ FIRST_BOUNCE_SECONDS = 4.875
 LEEWAY_SECONDS = 0.3
 
 
-def check(address, steps):
-    report = listen(["film.js", "leftovers.js"], address, steps=steps)
-    seconds = report["silentSeconds"]
-    is_silent = seconds > FIRST_BOUNCE_SECONDS - LEEWAY_SECONDS
-    expect(f"{steps}: whether {seconds:.2f} seconds of silence reach the first bounce", is_silent, True)
-    expect(f"{steps}: the number of notes", len(report["heard"]), 1)
+def film(rounds, is_whole):
+    """Each video is silent until its first bounce."""
+    scripts = ["film.js", "leftovers.js"]
+    videos = listen(scripts, f"/?piece={ONE_NOTE}", rounds=rounds, isWhole=is_whole)["videos"]
+    starts = [(steps, video["soundFrom"]) for steps, video in zip(rounds, videos)]
+    expect(
+        "the steps after which a video has a sound too early, and its time",
+        [(steps, at) for steps, at in starts if at is not None and at < FIRST_BOUNCE_SECONDS - LEEWAY_SECONDS],
+        [],
+    )
+    return videos
 
 
-check(f"/?piece={ONE_NOTE}", ["Hear the tune", "a note", 0.1])
+def check_whole_video():
+    [video] = film([["Hear the tune", "a note", 0.1]], is_whole=True)
+    expect("the number of notes", len(video["heard"]), 1)
+
+
+def check_openings():
+    """Whatever was playing, however it ended and however lately, a video opens in silence."""
+    rng = random.Random(0)
+    setup = ["Keep this piece", "7531", "Wild", "Keep this piece", "Add to routine: Sunny no. 2"]
+    sources = [["Perform Sunny no. 2"], ["Perform the routine"], ["Perform Sunny no. 2", "Video"]]
+    rounds = [
+        [*source, "a note", rng.choice([0, 0.3 * rng.random()]), *ending, "Perform Sunny no. 1"]
+        for source in sources
+        for ending in [[], ["Pause"], ["Mute"]]
+    ]
+    rounds[0] = [*setup, "Hear the tune", *rounds[0]]
+    film(rounds, is_whole=False)
+
+
+check_openings()
+check_whole_video()
