@@ -117,7 +117,8 @@ Back and Forward. A browser has no lock on its storage, so a tab may miss what a
 the last few milliseconds.
 
 Filming is tested with a stand-in for the browser’s recorder, and test/video.py records real videos
-and checks that each note is in them on time. test/picture.py films the opening piece, and checks
+and checks that each note is in them on time. test/leftovers.py records them while earlier notes are
+ringing, and checks that they open in silence. test/picture.py films the opening piece, and checks
 that every ball moves from start to end, and that each note’s key lights as it’s heard. So that a
 busy machine doesn’t fail it, it films in slow motion and on a smaller canvas. Of full speed, it
 checks only that the recorder is offered at least 30 frames a second. All those videos are WebM, and
@@ -150,8 +151,9 @@ slow/longest_video.py films that routine in real time, so it’s run only by han
   length or a new lock, if the balls in the air leave no way to make a locked throw. That includes
   one that comes with Undo, Redo or another piece. A cut to the pattern is better than a missed lock.
 - A video is filmed as the piece plays. It has half a beat to lead in, and then at least eight
-  seconds of whole loops. Changing the piece, pausing, muting or leaving the tab cancels it. It’s an
-  MP4 or a WebM, as the browser allows.
+  seconds of whole loops. It’s silent until its first bounce, whatever was playing before. Changing
+  the piece, pausing, muting or leaving the tab cancels it. It’s an MP4 or a WebM, as the browser
+  allows.
 - Each tab keeps its own piece through a reload, and a new tab opens on the last one that she
   changed.
 - If a change would save over a piece that another tab saved, and that this tab isn’t working from,

@@ -29,6 +29,8 @@ async function filmOpening() {
 }
 
 async function listen() {
+  // Only the sound matters, and a small picture is much quicker to encode.
+  Object.assign(await until(() => document.querySelector("canvas")), { width: 320, height: 180 });
   const videos = [];
   for (const steps of rounds) {
     for (const step of steps) await take(step);

@@ -13,7 +13,12 @@ pub port Speaker {
   play(mood: Mood, key: Key, beats: Beats, struck_at: F64)
 }
 
-data Output { context: AudioContext, mixer: GainNode, tap: MediaStreamAudioDestinationNode }
+data Output {
+  context: AudioContext,
+  mixer: GainNode,
+  tap: MediaStreamAudioDestinationNode,
+  silence: ConstantSourceNode,
+}
 
 var output: Output? = none
 var notes = Map<(Mood, Key), AudioBuffer>()
@@ -21,23 +26,29 @@ var notes = Map<(Mood, Key), AudioBuffer>()
 // The audio's clock, less that of the frames.
 var clock_gap = 0.0
 
-fn open_output() {
-  context = AudioContext()
+fn open_output(context: AudioContext) {
   mixer = GainNode(context)
   tap = context.create_media_stream_destination()
   mixer.connect(context.destination)
   mixer.connect(tap)
 
   // Chromium stops feeding the tap when its last source ends, which would cut the rests out of a
-  // video's sound. This source is silent, and never ends.
+  // video's sound. This source is silent, and lasts as long as the tap.
   silence = ConstantSourceNode(context, offset: 0)
   silence.connect(tap)
   silence.start()
-  @output = Output { context, mixer, tap }
+  @output = Output { context, mixer, tap, silence }
 }
 
-// All that the speaker plays, for a recorder to listen to.
-pub fn tracks() -> List<MediaStreamTrack> { @output?.tap.stream.get_audio_tracks() else [] }
+// The notes that are struck from now on, for a recorder to listen to. Earlier ones ring out through
+// the old mixer, which the new tap never hears.
+pub fn new_tracks() -> List<MediaStreamTrack> {
+  Output { context, mixer, tap, silence } = @output else return []
+  mixer.disconnect(tap)
+  silence.stop()
+  open_output(context)
+  @output?.tap.stream.get_audio_tracks() else []
+}
 
 // A phone suspends a page's sound for a call, and doesn't always give it back.
 action resume() {
@@ -52,7 +63,7 @@ pub data WebSpeaker {}
 pub WebSpeaker is Speaker {
   fn wake(self) -> Bool {
     if not window.supports("AudioContext") { return false }
-    if speaker.output is none { open_output() }
+    if speaker.output is none { open_output(AudioContext()) }
     resume()
     true
   }

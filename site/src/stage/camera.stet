@@ -33,7 +33,7 @@ fn start_take() -> Bool {
   (format, extension) =
     formats.first_where(it => MediaRecorder.is_type_supported(it.0)) else return false
   stream = projector.canvas().capture_stream(frames_per_second)
-  for track in speaker.tracks() { stream.add_track(track) }
+  for track in speaker.new_tracks() { stream.add_track(track) }
   recorder = MediaRecorder(stream, mime_type: format, video_bits_per_second: bits_per_second)
   recorder.start() catch _ { return false }
   @current = Take { recorder, extension }
@@ -43,7 +43,7 @@ fn start_take() -> Bool {
 fn stop_take() -> Take? {
   ended = try @current.take()
   ended.recorder.stop()
-  for track in ended.recorder.stream.get_video_tracks() { track.stop() }
+  for track in ended.recorder.stream.get_tracks() { track.stop() }
   ended
 }
 

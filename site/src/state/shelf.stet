@@ -26,7 +26,7 @@ live shows_current = @saved.value.has(studio.piece.code())
 // A slot goes on showing a change that it couldn't save, and that piece isn't safe yet.
 pub live has_current = not @saved.has_failed and @shows_current
 
-// If the piece on the stage leaves the shelf after this, she has removed it, here or in another tab.
+// If the piece leaves the shelf after this, she has removed it, in this tab or another.
 task note_kept {
   run while @shows_current
   restart on studio.piece, @saved.has_failed
