@@ -157,3 +157,37 @@ test "her piece's video goes on while the routine is changed, but not once that'
   tab.click("Perform the routine")
   expect not tab.is_visible("Recording") and Camera.discard.calls.size == 1
 }
+
+test "Sound is dimmed until the filming is finished, canceled or interrupted" {
+  tab = open_slowly()
+  expect tab.is_enabled("Download the sound")
+  tab.click("Record a video")
+  expect tab.is_disabled("Download the sound")
+  wait(10s)
+  expect tab.is_disabled("Download the sound")
+  if each(none, some("Cancel"), some("Pause")) is some(step) { tab.click(step) } else { wait(2s) }
+  expect tab.is_enabled("Download the sound")
+}
+
+const stumble_warning = "The video was saved, but the show stumbled in it. You can try again."
+
+test "a video that stumbles is saved, with a warning that stays up until she closes it" {
+  tab = open_slowly()
+  tab.click("Record a video")
+  wait(5s)
+  tab.set_frame_rate(1)
+  wait(1s)
+  tab.set_frame_rate(10)
+  wait(8s)
+  tab.click("Pause")
+  wait(10m)
+  expect saved_names().size == 1 and tab.is_visible(stumble_warning)
+  tab.click("Dismiss")
+  wait(1s)
+  expect not tab.is_visible(stumble_warning)
+
+  // The next try is judged by itself.
+  tab.click("Record a video")
+  wait(12s)
+  expect saved_names().size == 2 and not tab.is_visible(stumble_warning)
+}
