@@ -1,4 +1,5 @@
-import test_tabs { BrowserTab, css, open_tab, wait }
+import random
+import test_tabs { BrowserTab, becomes_true, css, open_tab, wait }
 import ./helpers { DarkProjector, QuietSpeaker, heard, open_performing, piece_in }
 import ./rules/piece { Tempo }
 import ./rules/show { Show }
@@ -190,4 +191,34 @@ test "a video that stumbles is saved, with a warning that stays up until she clo
   tab.click("Record a video")
   wait(12s)
   expect saved_names().size == 2 and not tab.is_visible(stumble_warning)
+}
+
+// How much longer than it should the opening piece's video has taken, from its first note to the
+// last of its third loop. Those are 70 ticks apart.
+fn seconds_late() -> F64 {
+  moments = Speaker.play.calls.map(call => call.args.struck_at)
+  moments[32] - moments[0] - 70.0 * 0.15
+}
+
+test "however the frames come, there's a warning just if the notes fall a quarter second behind" {
+  set_time_limit(120s)
+  var rng = random.new(each(0..16))
+  tab = open_slowly()
+
+  // What the show lost before the filming isn't in the video.
+  tab.set_frame_rate(1)
+  wait(2s)
+  tab.set_frame_rate(10)
+  wait(1s)
+  tab.click("Record a video")
+  for _ in 0..1 + rng.below(4) {
+    wait(1s)
+    rate = [3, 6, 7, 9, 20][rng.below(5)]
+    tab.set_frame_rate(rate)
+    wait(1s * (1 + rng.below(3)) / rate)
+    tab.set_frame_rate(10)
+  }
+
+  expect becomes_true(15s, () => saved_names().size == 1)
+  expect tab.is_visible(stumble_warning) == (seconds_late() > 0.25)
 }
