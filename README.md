@@ -154,6 +154,10 @@ slow/longest_video.py films that routine in real time, so it’s run only by han
   seconds of whole loops. It’s silent until its first bounce, whatever was playing before. Changing
   the piece, pausing, muting or leaving the tab cancels it. It’s an MP4 or a WebM, as the browser
   allows.
+- Sound is dimmed while a video is being filmed. If the show falls behind the clock by more than a
+  quarter of a second in all, the video is saved, and a warning stays up to say that it stumbled.
+  The page can’t tell when the browser’s recorder drops frames. So on a slow machine, a video’s
+  picture may be jerky, or stop short of its sound, with no warning.
 - Each tab keeps its own piece through a reload, and a new tab opens on the last one that she
   changed.
 - If a change would save over a piece that another tab saved, and that this tab isn’t working from,

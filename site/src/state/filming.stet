@@ -11,6 +11,11 @@ data Shot { show: Show, run: Run?, first_tick: Int, last_tick: Int }
 
 var shot: Shot? = none
 
+// The recorder runs on while the show waits. Past this much in all, the video has stumbled.
+const most_seconds_behind = 0.25
+
+pub live is_on = @shot is not none
+
 pub live percent_done =
   @shot.map(it => 100 * (player.tick - it.first_tick) / (it.last_tick - it.first_tick))
 
@@ -39,11 +44,19 @@ pub action film() {
   (show, name) = (program.show, program.file_name)
   ticks = 1 + show.rounds_in_recording() * ticks_in_loop(show.pattern)
   @shot = Shot { show, run: program.run, first_tick: player.tick, last_tick: player.tick + ticks }
+  (start, played) = (Clock.monotonic(), player.seconds_played)
   await until @is_over or @is_spoiled
   if @is_spoiled { return interrupt() }
+  seconds_behind = (Clock.monotonic() - start).float_seconds() - (player.seconds_played - played)
   @shot = none
   if await Camera.save(name) is not :saved {
     toasts.show("The video couldn’t be saved. Please try again.", kind: :error)
+  } else if seconds_behind > most_seconds_behind {
+    toasts.show(
+      "The video was saved, but the show stumbled in it. You can try again.",
+      kind: :warning,
+      duration: 0s,
+    )
   }
 }
 
@@ -60,7 +73,7 @@ fn interrupt() {
 
 // A hidden tab gets no frames, so its film would have a frozen stretch.
 task watch_tab {
-  run while @shot is not none
+  run while @is_on
 
   while Window.is_visible() { await Window.wait_for(["visibilitychange"]) }
   interrupt()

@@ -90,6 +90,9 @@ fn cut_to(tick: Int) {
 // A hidden tab gets no frames. The show waits for it, and doesn't rush to catch up.
 const longest_frame_seconds = 0.1
 
+// How long the show has run by its own time, which falls behind the clock when it waits.
+pub var seconds_played = 0.0
+
 task perform {
   run while @is_playing
 
@@ -102,6 +105,7 @@ task perform {
 }
 
 fn advance(seconds: F64, now: F64) {
+  @seconds_played += seconds
   @gravity = mix(@gravity, gravity_for(program.show.pattern.highest), seconds * 2.0)
   @part_of_tick += seconds / tick_seconds()
   while @part_of_tick >= 1.0 {

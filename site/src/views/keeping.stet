@@ -17,7 +17,8 @@ pub view Keeping() {
     <Export label="Record a video" on.click={record_video()}>
       <Icon name={icons.video}/>"Video"
     </Export>
-    <Export label="Download the sound" on.click={sharing.download_sound()}>
+    // Making the file would hold up the show that's being filmed.
+    <Export label="Download the sound" disabled={filming.is_on} on.click={sharing.download_sound()}>
       <Icon name={icons.music}/>"Sound"
     </Export>
     <Export label="Copy the pattern" on.click={sharing.copy_numbers()}>
@@ -34,8 +35,8 @@ fn record_video() {
   Window.scroll_into_view("stage")
 }
 
-view Export(label: Str, on.click, children: view()) {
-  <button class="small" aria-label={label} data-tip={label} on.click={on.click()}>
+view Export(label: Str, disabled: Bool = false, on.click, children: view()) {
+  <button class="small" aria-label={label} data-tip={label} disabled={disabled} on.click={on.click()}>
     children()
   </button>
 }
