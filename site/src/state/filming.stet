@@ -44,10 +44,8 @@ pub action film() {
   (show, name) = (program.show, program.file_name)
   ticks = 1 + show.rounds_in_recording() * ticks_in_loop(show.pattern)
   @shot = Shot { show, run: program.run, first_tick: player.tick, last_tick: player.tick + ticks }
-  (start, played) = (Clock.monotonic(), player.seconds_played)
-  await until @is_over or @is_spoiled
+  seconds_behind = await watch_show()
   if @is_spoiled { return interrupt() }
-  seconds_behind = (Clock.monotonic() - start).float_seconds() - (player.seconds_played - played)
   @shot = none
   if await Camera.save(name) is not :saved {
     toasts.show("The video couldn’t be saved. Please try again.", kind: :error)
@@ -58,6 +56,23 @@ pub action film() {
       duration: 0s,
     )
   }
+}
+
+// Waits until the filming is over or spoiled, and gives the seconds by which the show fell behind.
+fn watch_show() -> F64 {
+  start = Clock.monotonic()
+  var lag = -player.seconds_played
+
+  // The first frames may bring the show time from before the filming, which mustn't hide a stumble.
+  var least_lag = lag
+  while not (@is_over or @is_spoiled) {
+    played = player.seconds_played
+    await until player.seconds_played > played or @is_spoiled
+    lag = (Clock.monotonic() - start).float_seconds() - player.seconds_played
+    least_lag = min(least_lag, lag)
+  }
+
+  lag - least_lag
 }
 
 pub fn cancel() {
