@@ -22,17 +22,6 @@ It’s written in Stet, whose pages are experimental, and has been tried only in
     stet test --scripts # runs the tests, some of them in Chromium
     stet release        # writes site/dist, to be served at the top of a site
 
-## Questions for the owner
-
-“Start here” runs into two older rules, which its ticket doesn’t name. Both rules were kept.
-
-- **Should a lock move with its throw?** A lock holds a throw on its beat, so today a start that
-  would disturb one is dimmed, and she has to unlock first. That’s nearly every start of a piece
-  with locks.
-- **Is the nearest key right for a bounce that can’t reach its own?** Starting on beat 2, 4, 6 and so
-  on gives each throw to the other hand, whose reach is two keys along. Today such a bounce moves,
-  so the tune isn’t quite the same. The other way would be to refuse that start.
-
 ## Starting elsewhere
 
 - **Start here** turns the loop so that the picked throw, even a 0, a 1 or a 2, is on beat 1. The
@@ -41,7 +30,7 @@ It’s written in Stet, whose pages are experimental, and has been tried only in
 - A bounce that changes hands, and can’t reach its key any more, takes the nearest one that it can.
   A notice names those beats.
 - Locks stay on their beats. The button is dimmed, with the reason, unless each locked beat would
-  get a throw with the number and the key that it has now.
+  get a throw with the number and the key that it has now, even if it’s a rest.
 - The throw stays picked, as beat 1, where the button is dimmed. The focus goes to it in the score.
 - It’s a change like any other: she works her way into it, it’s saved, and it’s one step for Undo,
   unless the loop is the same from there. The shelf and the routine are left alone.
@@ -110,19 +99,20 @@ agree from frame to frame. test/speaker.py listens to the built page in Chromium
 pitch, voice, loudness, side and time as the mood changes. It needs Python.
 
 Saving, links, two tabs at once, Undo and the layout are only tested, for pieces and for routines.
-So are the rules that no link, kept piece, other tab, Back or Forward costs her her piece without
-warning, and that working on one piece in one tab never shelves anything. Random sessions in up to
+So are the rules that no link, kept piece, other tab, Back or Forward loses her piece without
+warning, and that working on one piece in one tab shelves nothing unasked. Random sessions in up to
 three tabs keep a ledger of her pieces, and test/history.py takes random walks through Chromium’s
 Back and Forward. A browser has no lock on its storage, so a tab may miss what another has saved in
 the last few milliseconds.
 
-Filming is tested with a stand-in for the browser’s recorder, and test/video.py records real videos
-and checks that each note is in them on time. test/leftovers.py records them while earlier notes are
-ringing, and checks that they open in silence. test/picture.py films the opening piece, and checks
-that every ball moves from start to end, and that each note’s key lights as it’s heard. So that a
-busy machine doesn’t fail it, it films in slow motion and on a smaller canvas. Of full speed, it
-checks only that the recorder is offered at least 30 frames a second. All those videos are WebM, and
-no test makes an MP4. The tunes have been measured, but nobody has listened to them yet.
+Filming is tested with a stand-in for the browser’s recorder, at steady and uneven frame rates.
+test/video.py records real videos and checks that each note is in them on time. test/leftovers.py
+records them while earlier notes are ringing, and checks that they open in silence. test/stumble.py
+stalls one, and looks for the warning. test/picture.py films the opening piece, and checks that
+every ball moves from start to end, and that each note’s key lights as it’s heard. So that a busy
+machine doesn’t fail it, it films in slow motion and on a smaller canvas. Of full speed, it checks
+only that the recorder is offered at least 30 frames a second. All those videos are WebM, and no
+test makes an MP4. The tunes have been measured, but nobody has listened to them yet.
 
 test/longest.py checks each note’s time in the WAV file of a five-minute routine.
 slow/longest_video.py films that routine in real time, so it’s run only by hand.
@@ -151,9 +141,9 @@ slow/longest_video.py films that routine in real time, so it’s run only by han
   length or a new lock, if the balls in the air leave no way to make a locked throw. That includes
   one that comes with Undo, Redo or another piece. A cut to the pattern is better than a missed lock.
 - A video is filmed as the piece plays. It has half a beat to lead in, and then at least eight
-  seconds of whole loops. It’s silent until its first bounce, whatever was playing before. Changing
-  the piece, pausing, muting or leaving the tab cancels it. It’s an MP4 or a WebM, as the browser
-  allows.
+  seconds of whole loops. It’s silent until its first bounce, whatever was playing before. It ends
+  with its last loop, even if a note is still ringing. Changing the piece, pausing, muting or
+  leaving the tab cancels it. It’s an MP4 or a WebM, as the browser allows.
 - Sound is dimmed while a video is being filmed. If the show falls behind the clock by more than a
   quarter of a second in all, the video is saved, and a warning stays up to say that it stumbled.
   The page can’t tell when the browser’s recorder drops frames. So on a slow machine, a video’s
@@ -175,7 +165,8 @@ slow/longest_video.py films that routine in real time, so it’s run only by han
   or the linked one. If the shelf can’t be saved, the change goes ahead, and a warning stays up to
   say that only Undo has hers.
 - Performing a kept piece puts hers on the shelf first, in the same way. It doesn’t if she removed
-  hers from the shelf while it was on the stage, and hasn’t changed it since, even by Undo.
+  hers from the shelf while it was on the stage, and hasn’t changed it since, even by Undo. A link
+  or another tab does shelve such a piece again.
 - The show, and its sound, wait while the tab is hidden.
 - Performing the routine leaves Pause and the sound as they were, as performing a kept piece does.
   Asking for it again restarts it, and so cancels its video. A reload comes back to her piece.
@@ -183,7 +174,8 @@ slow/longest_video.py films that routine in real time, so it’s run only by han
   no throw is picked. A choice that changes nothing leaves the routine going.
 - The flags show one loop of the present act, or the bridge. A routine’s files are named
   jugglers-piano-routine, and its seconds are shown to the nearest tenth.
-- An act is put back in the place that it had. One that no longer fits is refused with the reason.
+- An act is put back in the place that it had when it was removed. One that no longer fits is
+  refused with the reason.
 - If the routine can’t be saved, the change goes ahead, and its panel says so until a save works. A
   saved act that’s damaged is left out, and is gone after the next change.
 - A routine’s link has its acts’ names. While it’s open, the friend’s own routine is out of sight,
