@@ -4,7 +4,8 @@
 let copied;
 navigator.clipboard.writeText = async (text) => (copied = text);
 
-const nextShowing = () => new Promise((resolve) => addEventListener("pageshow", resolve, { once: true }));
+const nextShowing = () =>
+  new Promise((resolve) => addEventListener("pageshow", resolve, { once: true }));
 const all = (selector) => [...document.querySelectorAll(selector)];
 
 // The browser's own buttons, each of which gives false if it's dimmed.

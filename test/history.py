@@ -48,10 +48,11 @@ def check_warning_stays_true():
 
 def check_own_draft_is_not_shelved():
     """The longer piece fits in the tab's own storage, but not in what the tabs share."""
-    steps = [LINK, "Undo", "Smoky", "fill the storage", "16 beats", "Wild", "back", "Fiery", "reload", "Easy"]
-    seen = walk("/", steps)
+    steps = [LINK, "Undo", "Smoky", "fill the storage", "16 beats", "Wild"]
+    seen = walk("/", [*steps, "back", "Fiery", "reload", "Easy"])
+    notices = [text for it in seen for text in it["notices"]]
     expect("the cards", [card for it in seen for card in it["cards"]], [])
-    expect("the notices of the shelf", [text for it in seen for text in it["notices"] if "shelf" in text], [])
+    expect("the notices of the shelf", [text for text in notices if "shelf" in text], [])
 
 
 MOODS = ["Sunny", "Dreamy", "Smoky", "Wistful", "Spooky", "Fiery"]

@@ -18,10 +18,11 @@ def film(rounds, is_whole):
     """Each video is silent until its first bounce."""
     scripts = ["film.js", "leftovers.js"]
     videos = listen(scripts, f"/?piece={ONE_NOTE}", rounds=rounds, isWhole=is_whole)["videos"]
+    earliest = FIRST_BOUNCE_SECONDS - LEEWAY_SECONDS
     starts = [(steps, video["soundFrom"]) for steps, video in zip(rounds, videos)]
     expect(
         "the steps after which a video has a sound too early, and its time",
-        [(steps, at) for steps, at in starts if at is not None and at < FIRST_BOUNCE_SECONDS - LEEWAY_SECONDS],
+        [(steps, at) for steps, at in starts if at is not None and at < earliest],
         [],
     )
     return videos

@@ -1,6 +1,5 @@
 // Random sessions, with a ledger of the pieces that she has made and hasn't herself given up. Each
-// of those would outlast closing every tab, and no card that she didn't ask for comes without
-// cause.
+// of those would outlast closing every tab, and nothing is shelved unasked without cause.
 import random { Rng }
 import test_tabs { BrowserTab, css, open_tab }
 import ./helpers { DarkProjector, click_if_offered, piece_in, shelf_names }
