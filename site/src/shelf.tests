@@ -88,10 +88,8 @@ test "whatever either tab does meanwhile, a piece is put back once, under its ow
 
 test "two tabs share a shelf, and neither loses the other's piece" {
   (one, other) = (open_tab("/"), open_tab("/"))
-  one.click("Smoky")
-  other.click("Dreamy")
-  one.click("Keep this piece")
-  other.click("Keep this piece")
+  for step in ["Smoky", "Keep this piece"] { one.click(step) }
+  for step in ["Dreamy", "Keep this piece"] { other.click(step) }
   expect cards(one) == ["4 balls · Dreamy · Lively", "4 balls · Smoky · Lively"]
   expect cards(other) == cards(one)
 }
