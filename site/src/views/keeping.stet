@@ -36,7 +36,13 @@ fn record_video() {
 }
 
 view Export(label: Str, disabled: Bool = false, on.click, children: view()) {
-  <button class="small" aria-label={label} data-tip={label} disabled={disabled} on.click={on.click()}>
+  <button
+    class="small"
+    aria-label={label}
+    data-tip={label}
+    disabled={disabled}
+    on.click={on.click()}
+  >
     children()
   </button>
 }
