@@ -1,6 +1,6 @@
 import random
 import test_tabs { BrowserTab, becomes_true, css, open_tab, wait }
-import ./helpers { DarkProjector, QuietSpeaker, heard, open_performing, piece_in }
+import ./helpers { DarkProjector, QuietSpeaker, heard, open_performing, piece_in, shelf_names }
 import ./rules/piece { Tempo }
 import ./rules/show { Show }
 import ./rules/tune { notes }
@@ -168,6 +168,20 @@ test "Sound is dimmed until the filming is finished, canceled or interrupted" {
   expect tab.is_disabled("Download the sound")
   if each(none, some("Cancel"), some("Pause")) is some(step) { tab.click(step) } else { wait(2s) }
   expect tab.is_enabled("Download the sound")
+}
+
+test "copying and keeping don't interrupt a video" {
+  tab = open_tab("/?routine=1.QQ.sunny.lively.5.3333.hjhl")
+  tab.set_frame_rate(10)
+  tab.click("Record a video")
+  expect tab.is_disabled("Download the sound")
+  tab.click("Copy the pattern")
+  expect tab.copied() == "3333"
+  for step in ["Copy a link", "Keep this piece"] { tab.click(step) }
+  expect tab.is_visible("Recording")
+  wait(9s)
+  expect saved_names() == ["jugglers-piano-routine"] and tab.is_enabled("Download the sound")
+  expect shelf_names(tab) == ["Sunny no. 1"]
 }
 
 const stumble_warning = "The video was saved, but the show stumbled in it. You can try again."

@@ -59,6 +59,18 @@ test "a link performs the routine, even after a reload, and leaving it brings ba
   }
 }
 
+test "a piece whose name was rubbed out is an untitled act, in its link too" {
+  tab = open_tab("/")
+  tab.click("Keep this piece")
+  tab.type("Name of 753163353453", "")
+  tab.click(css(".shelf .add"))
+  expect tab.is_visible("Added “Untitled” to your routine.")
+  tab.click("Perform the routine")
+  address = copied_address(tab)
+  expect address == "/?routine=2..sunny.lively.7.753163353453.kmeibhfgeijh"
+  expect act_names(open_tab(address, browser: "friend")) == ["Untitled"]
+}
+
 test "a friend can copy the routine, but can't edit it or their own behind it" {
   friend = open_friend()
   expect friend.count(css(".routine button")) == 7

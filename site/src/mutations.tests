@@ -79,6 +79,14 @@ test "with no room to mutate, the page says what to do" {
   expect tab.is_visible("No trade can change this tune. Try a higher throw, or regrow.")
 }
 
+test "when locks leave no mutation, the page says so, of the loop and of a free throw" {
+  tab = open_tab("/?piece=sunny.lively.5.5313.HFGi")
+  expect tab.texts(css(".count")) == ["0 possible"]
+  expect tab.is_visible("No trade can change the tune around these locks. Try unlocking a throw.")
+  tab.click("Beat 4: 3")
+  expect tab.is_visible("This throw has no landing to trade that would change the tune.")
+}
+
 test "a throw that's picked is let go when the loop becomes too short for it" {
   tab = open_tab("/")
   tab.click("Beat 12: 3")

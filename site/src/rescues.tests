@@ -1,6 +1,6 @@
 // Neither a kept piece nor another tab costs her the piece that she was working on.
 import test_tabs { BrowserTab, css, open_tab, wait }
-import ./helpers { DarkProjector, piece_in, shelf_names }
+import ./helpers { DarkProjector, expect_one_piece_shown, piece_in, shelf_names }
 import ./stage/projector { Projector }
 
 with test_tabs, Projector = DarkProjector {}
@@ -44,6 +44,12 @@ test "a piece that she removed stays off the shelf until she has changed it" {
     == if changes.is_empty() { ["Sunny no. 1"] } else { ["Smoky no. 4", "Sunny no. 1"] }
 }
 
+test "Undo and Redo count as changing a piece that she removed" {
+  tab = open_beside_kept()
+  click_all(tab, ["Keep this piece", "Remove Smoky no. 2", "Undo", "Redo", "Perform Sunny no. 1"])
+  expect shelf_names(tab) == ["Smoky no. 3", "Sunny no. 1"]
+}
+
 test "hers is shelved even if she's looking at it through its own link" {
   tab = open_beside_kept()
   tab.visit("/?piece={hers}")
@@ -66,6 +72,16 @@ test "if the shelf can't be saved, the kept piece is performed, and Undo has her
 }
 
 const link = "/?piece=fiery.easy.5.5313.hfgi"
+
+test "a link shelves hers even if she has removed it from the shelf" {
+  tab = open_tab("/")
+  make_hers(tab)
+  click_all(tab, ["Keep this piece", "Remove Smoky no. 1"])
+  tab.visit(link)
+  tab.click("Wild")
+  expect shelf_names(tab) == ["Smoky no. 2"]
+  expect tab.is_visible("Your own piece is on your shelf, as “Smoky no. 2”.")
+}
 
 fn notice_of(name: Str) -> Text { "Your piece from another tab is on your shelf, as “{name}”." }
 
@@ -91,6 +107,20 @@ test "a change in an older tab shelves the piece that it saves over, and later o
   expect shelf_names(tab) == ["Smoky no. 1"]
   tab.click("Perform Smoky no. 1")
   expect piece_in(tab).code() == hers
+}
+
+test "performing the routine shelves nothing, but leaving it by a change does" {
+  tab = open_tab("/")
+  click_all(tab, ["Keep this piece", "Add to routine: Sunny no. 1"])
+  newer = open_tab("/")
+  make_hers(newer)
+  newer.close()
+  click_all(tab, ["Perform the routine", "Back to my piece"])
+  expect shelf_names(tab) == ["Sunny no. 1"]
+  click_all(tab, ["Perform the routine", "Wild"])
+  expect_one_piece_shown(tab)
+  expect piece_in(tab).code() == "sunny.wild.7.753163353453.kmeibhfgeijh"
+  expect tab.is_visible(notice_of("Smoky no. 2"))
 }
 
 test "a link that waited in its own tab shelves her latest piece, and the one that Undo has" {
