@@ -23,10 +23,10 @@ class Handler(http.server.SimpleHTTPRequestHandler):
         path, _, query = self.path.partition("?")
         if path == "/":
             page = (SITE / "index.html").read_bytes()
-            script = b'<script src="/listener.js"></script>'
+            script = b'<script src="/test_script.js"></script>'
             self.reply("text/html", page.replace(b"<head>", b"<head>" + script))
-        elif path == "/listener.js":
-            self.reply("text/javascript", self.server.listener.encode())
+        elif path == "/test_script.js":
+            self.reply("text/javascript", self.server.script.encode())
         elif path == "/report":
             self.reply("text/plain", b"")
             self.server.reports.put(json.loads(urllib.parse.unquote(query)))
@@ -43,16 +43,17 @@ class Handler(http.server.SimpleHTTPRequestHandler):
         pass
 
 
-def listen(scripts, address="/", seconds=300, **constants):
-    """Gives what `listen()` in the files `scripts` returns. They can read the constants."""
+def run_in_page(scripts, address="/", seconds=300, **constants):
+    """Gives what `main()` in the files `scripts` returns. They can read the constants."""
     chromium = os.environ.get("CHROME_PATH") or shutil.which("chromium")
     if not chromium:
         sys.exit("Put chromium on PATH, or name it in CHROME_PATH.")
     server = http.server.ThreadingHTTPServer(("127.0.0.1", 0), Handler)
     server.reports = queue.Queue()
-    server.listener = "\n".join(
+    server.script = "\n".join(
         [f"const {name} = {json.dumps(value)};" for name, value in constants.items()]
-        + [pathlib.Path(__file__).with_name(it).read_text() for it in [*scripts, "built_page.js"]]
+        + [pathlib.Path(__file__).with_name(it).read_text() for it in ["built_page.js", *scripts]]
+        + ["sendBack(main());"]
     )
     threading.Thread(target=server.serve_forever, daemon=True).start()
     with tempfile.TemporaryDirectory(ignore_cleanup_errors=True) as profile:
@@ -73,7 +74,7 @@ def listen(scripts, address="/", seconds=300, **constants):
             os.killpg(browser.pid, signal.SIGKILL)
             browser.wait()
 
-    expect("the listener's error", report.get("error"), None)
+    expect("the script's error", report.get("error"), None)
     return report
 
 

@@ -6,7 +6,6 @@ navigator.clipboard.writeText = async (text) => (copied = text);
 
 const nextShowing = () =>
   new Promise((resolve) => addEventListener("pageshow", resolve, { once: true }));
-const all = (selector) => [...document.querySelectorAll(selector)];
 
 // The browser's own buttons, each of which gives false if it's dimmed.
 const moves = {
@@ -52,7 +51,7 @@ async function look() {
 }
 
 // `leftWith` is the piece that a page from the cache had as the tab left it.
-async function listen() {
+async function main() {
   await nextShowing();
   for (let leftWith = null; ; ) {
     const seen = [...JSON.parse(sessionStorage.seen ?? "[]"), { leftWith, ...(await look()) }];

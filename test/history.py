@@ -7,7 +7,7 @@ import random
 import sys
 
 sys.dont_write_bytecode = True
-from built_page import expect, listen
+from built_page import expect, run_in_page
 
 FRIENDS = "fiery.easy.5.5313.hfgi"
 LINK = f"/?piece={FRIENDS}"
@@ -18,7 +18,7 @@ HERS = "smoky.lively.7.753163353453.kMeibhfgeijh"
 
 def walk(address, steps):
     """Gives what a new browser shows at `address`, and after each step."""
-    seen = listen(["history.js"], address, steps=steps)["seen"]
+    seen = run_in_page(["history.js"], address, steps=steps)["seen"]
     expect(f"{steps}: whether any page was cached", any(it["leftWith"] for it in seen), True)
     return seen
 

@@ -2,7 +2,7 @@
 // takes each round's steps, presses Video, and listens to the whole file or to its opening.
 
 let recorder;
-watch(MediaRecorder, "start", (started) => (recorder = started));
+watch(MediaRecorder.prototype, "start", (started) => (recorder = started));
 
 async function take(step) {
   const [notes, from] = [noteStarts.length, context?.currentTime];
@@ -10,9 +10,6 @@ async function take(step) {
   else if (typeof step === "number") await until(() => context.currentTime > from + step);
   else await click(step);
 }
-
-const decode = async (file) =>
-  new OfflineAudioContext(1, 1, 44100).decodeAudioData(await file.arrayBuffer());
 
 // The recorder hands over nothing that can be played until its picture has got going too.
 async function filmOpening() {
@@ -22,21 +19,20 @@ async function filmOpening() {
   while (!(sound?.duration > 0.5)) {
     await take(0.2);
     if (recorder.state === "recording") recorder.requestData();
-    sound = await decode(new Blob(parts)).catch(() => null);
+    sound = await decodeSound(new Blob(parts)).catch(() => null);
   }
   document.querySelector(".filming button")?.click();
   return sound;
 }
 
-async function listen() {
-  // Only the sound matters, and a small picture is much quicker to encode.
-  Object.assign(await until(() => document.querySelector("canvas")), { width: 320, height: 180 });
+async function main() {
+  await shrinkCanvas();
   const videos = [];
   for (const steps of rounds) {
     for (const step of steps) await take(step);
     recorder = null;
     await click("Video");
-    const sound = await (isWhole ? decode(await until(() => film)) : filmOpening());
+    const sound = await (isWhole ? decodeSound(await until(() => download)) : filmOpening());
     const first = sound.getChannelData(0).findIndex((sample) => Math.abs(sample) > 0.001);
     videos.push({ soundFrom: first < 0 ? null : first / sound.sampleRate, heard: onsetsIn(sound) });
   }

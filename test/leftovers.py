@@ -4,7 +4,7 @@ import random
 import sys
 
 sys.dont_write_bytecode = True
-from built_page import expect, listen
+from built_page import expect, run_in_page
 
 # Its one note is an F4, which is struck 4.9 seconds into its video.
 ONE_NOTE = "sunny.study.5.111500001111.hhhdhhhhhhhh"
@@ -16,8 +16,8 @@ LEEWAY_SECONDS = 0.3
 
 def film(rounds, is_whole):
     """Each video is silent until its first bounce."""
-    scripts = ["film.js", "leftovers.js"]
-    videos = listen(scripts, f"/?piece={ONE_NOTE}", rounds=rounds, isWhole=is_whole)["videos"]
+    scripts = ["recordings.js", "leftovers.js"]
+    videos = run_in_page(scripts, f"/?piece={ONE_NOTE}", rounds=rounds, isWhole=is_whole)["videos"]
     earliest = FIRST_BOUNCE_SECONDS - LEEWAY_SECONDS
     starts = [(steps, video["soundFrom"]) for steps, video in zip(rounds, videos)]
     expect(

@@ -1,9 +1,9 @@
 // Runs in the page before its own code, for longest.py. It downloads the sound, and listens to it.
 
-async function listen() {
+async function main() {
   await click("Pause");
   await click("Sound");
-  const file = await until(() => film);
-  const sound = await new OfflineAudioContext(1, 1, 44100).decodeAudioData(await file.arrayBuffer());
+  const file = await until(() => download);
+  const sound = await decodeSound(file);
   return { bytes: file.size, seconds: sound.duration, heard: onsetsIn(sound) };
 }

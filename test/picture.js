@@ -7,18 +7,16 @@
 const frameMs = 97;
 const holdSeconds = 0.2;
 
-// From 640 across, Chromium encodes on several threads, which all but stop on a busy machine. The
-// page paints its stage to fit the canvas.
+// From 640 across, Chromium encodes on several threads, which all but stop on a busy machine.
 const [width, height] = [576, 324];
 const scale = width / 960;
 
 const requestRealFrame = window.requestAnimationFrame.bind(window);
-const frameWaiters = [];
-window.requestAnimationFrame = (callback) => frameWaiters.push(callback);
+const giveFrame = takeOverFrames();
 MediaRecorder.isTypeSupported = (format) => format === "video/webm";
 
 let frameRate;
-watch(MediaRecorder, "start", ({ stream }) => {
+watch(MediaRecorder.prototype, "start", ({ stream }) => {
   frameRate = stream.getVideoTracks()[0].getSettings().frameRate;
 });
 
@@ -27,7 +25,7 @@ let nowMs = 1000;
 async function showFrame() {
   const startMs = performance.now();
   nowMs += frameMs;
-  for (const callback of frameWaiters.splice(0)) callback(nowMs);
+  giveFrame(nowMs);
   for (let waited = 0; waited < 3; waited++) await new Promise(requestRealFrame);
   const drawnAt = context.currentTime;
   await until(() => context.currentTime > drawnAt + holdSeconds);
@@ -67,20 +65,20 @@ function look(frame) {
   };
 }
 
-async function listen() {
+async function main() {
   await click("Hear the tune");
   await until(() => context?.state === "running");
-  Object.assign(document.querySelector("canvas"), { width, height });
+  await shrinkCanvas(width, height);
   await showFrame();
   await click("Video");
   const staged = [];
   while (filmStop === undefined) staged.push(await showFrame());
 
-  const bytes = await (await until(() => film)).arrayBuffer();
-  const { picture, sound } = readWebm(new Uint8Array(bytes));
+  const file = await until(() => download);
+  const { picture, sound } = readWebm(new Uint8Array(await file.arrayBuffer()));
   const frames = await mapFrames(picture, look);
   const soundStart = sound.blocks[0].seconds;
-  const samples = await new OfflineAudioContext(1, 1, 44100).decodeAudioData(bytes);
+  const samples = await decodeSound(file);
   return {
     frameRate,
     stagedFrames: staged.length,

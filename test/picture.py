@@ -7,7 +7,7 @@ import math
 import sys
 
 sys.dont_write_bytecode = True
-from built_page import expect, listen
+from built_page import expect, run_in_page
 
 # The keys that a video's three loops strike, numbered from the left, and worked out from the score.
 KEYS = [7, 9, 4, 12, 10, 7, 5, 1, 4, 6, 8] * 3
@@ -65,7 +65,7 @@ def check_keys(report):
     )
 
 
-report = listen(["film.js", "webm.js", "picture.js"])
+report = run_in_page(["recordings.js", "webm.js", "picture.js"])
 check_balls(report)
 check_keys(report)
 

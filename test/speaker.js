@@ -4,18 +4,15 @@
 // same. A tick isn't a whole number of these frames.
 const frameMs = 35;
 let nowMs = 1000;
-let frameWaiters = [];
-let context;
-window.requestAnimationFrame = (callback) => frameWaiters.push(callback);
+const giveFrame = takeOverFrames();
 Object.defineProperty(BaseAudioContext.prototype, "currentTime", { get: () => 5 + nowMs / 1000 });
 
+let context;
 const outputs = new Map();
-const connect = AudioNode.prototype.connect;
-AudioNode.prototype.connect = function (next, ...rest) {
-  context = this.context;
-  outputs.set(this, [...(outputs.get(this) ?? []), next]);
-  return connect.call(this, next, ...rest);
-};
+watch(AudioNode.prototype, "connect", (node, next) => {
+  context = node.context;
+  outputs.set(node, [...(outputs.get(node) ?? []), next]);
+});
 
 const downstream = (node) => (outputs.get(node) ?? []).flatMap((to) => [to, ...downstream(to)]);
 
@@ -43,32 +40,30 @@ function recognize(buffer) {
 }
 
 const sounds = [];
-const start = AudioBufferSourceNode.prototype.start;
-AudioBufferSourceNode.prototype.start = function (when, ...rest) {
-  const path = downstream(this);
+watch(AudioBufferSourceNode.prototype, "start", (source, when) => {
+  const path = downstream(source);
   sounds.push({
-    ...recognize(this.buffer),
+    ...recognize(source.buffer),
     gain: path.reduce((gain, node) => gain * (node.gain?.value ?? 1), 1),
     pan: path.reduce((pan, node) => pan + (node.pan?.value ?? 0), 0),
-    isHeard: path.includes(this.context.destination),
+    isHeard: path.includes(source.context.destination),
     isRecorded: path.some((node) => node instanceof MediaStreamAudioDestinationNode),
     start: when,
-    delay: when - this.context.currentTime,
+    delay: when - source.context.currentTime,
   });
-  return start.call(this, when, ...rest);
-};
+});
 
 // Gives the sounds that are started in that time.
 let playedToMs = nowMs;
 async function play(ms) {
   for (playedToMs += ms; nowMs < playedToMs; nowMs += frameMs) {
-    for (const callback of frameWaiters.splice(0)) callback(nowMs);
+    giveFrame(nowMs);
     await settle();
   }
   return sounds.splice(0);
 }
 
-async function listen() {
+async function main() {
   const loopMs = 3600;
   await click("Hear the tune");
   await until(() => context?.state === "running");

@@ -7,7 +7,7 @@ works the page's buttons, listens to each sound that's started, and sends back w
 import sys
 
 sys.dont_write_bytecode = True
-from built_page import expect, listen
+from built_page import expect, run_in_page
 
 # The opening piece, worked out by hand from its score. Each note has its tick in the loop, its
 # throw's height, and its key's number from the left.
@@ -59,4 +59,4 @@ def check(report):
     expect("the sounds while the browser has suspended them", report["suspended"], [])
 
 
-check(listen(["speaker.js"], moods=[mood for mood, _, _ in LOOPS]))
+check(run_in_page(["speaker.js"], moods=[mood for mood, _, _ in LOOPS]))

@@ -4,7 +4,7 @@ function stall(ms) {
   for (const end = performance.now() + ms; performance.now() < end; );
 }
 
-watch(MediaRecorder, "start", () => stall(startMs));
+watch(MediaRecorder.prototype, "start", () => stall(startMs));
 
 // The show makes up a tenth of a second at each frame, and a stall may be spread over two.
 async function holdUpShow() {
@@ -18,13 +18,13 @@ async function holdUpShow() {
   }
 }
 
-async function listen() {
-  Object.assign(await until(() => document.querySelector("canvas")), { width: 320, height: 180 });
+async function main() {
+  await shrinkCanvas();
   await click("Video");
   await until(() => noteStarts.length > 10);
   await holdUpShow();
-  const { size } = await until(() => film);
+  const { size } = await until(() => download);
   await click("Pause");
-  const warnings = [...document.querySelectorAll("[data-kind=warning]")];
+  const warnings = all("[data-kind=warning]");
   return { isSaved: size > 0, warnings: warnings.map((toast) => toast.textContent) };
 }

@@ -9,11 +9,10 @@ async function playAndPause() {
   await until(() => context.currentTime > noteStarts.at(-1) + 2.5);
 }
 
-async function listen() {
+async function main() {
   if (isAfterPause) await playAndPause();
   await click("Video");
-  const bytes = await (await until(() => film)).arrayBuffer();
-  const sound = await new OfflineAudioContext(1, 1, 44100).decodeAudioData(bytes);
+  const sound = await decodeSound(await until(() => download));
   return {
     played: noteStarts.filter((at) => filmStart <= at && at < filmStop).map((at) => at - filmStart),
     heard: onsetsIn(sound),

@@ -6,7 +6,7 @@ The page tests have only a stand-in for the browser's recorder.
 import sys
 
 sys.dont_write_bytecode = True
-from built_page import expect, listen
+from built_page import expect, run_in_page
 
 # This leaves room for a busy machine, and is less than a tick at the tempo that's filmed.
 LEEWAY_SECONDS = 0.3
@@ -14,7 +14,7 @@ LEEWAY_SECONDS = 0.3
 
 def check(query, notes, is_after_pause=False):
     """The video has all the sound that the page made while it was filmed, the silences included."""
-    report = listen(["film.js", "video.js"], f"/?{query}", isAfterPause=is_after_pause)
+    report = run_in_page(["recordings.js", "video.js"], f"/?{query}", isAfterPause=is_after_pause)
     played, heard = report["played"], report["heard"]
     expect(f"{query}: the notes played, and heard", (len(played), len(heard)), (notes, notes))
     pairs = [*zip(played, heard), (report["filmedSeconds"], report["soundSeconds"])]

@@ -1,4 +1,4 @@
-// Watches the page make a video, and catches the file. It runs ahead of a listener that needs one.
+// Watches the page make a video or a WAV file, and catches the file for a script to listen to.
 
 // Each of these times is on the audio's clock.
 let context;
@@ -6,23 +6,19 @@ let filmStart;
 let filmStop;
 const noteStarts = [];
 
-function watch(type, method, notice) {
-  const original = type.prototype[method];
-  type.prototype[method] = function (...args) {
-    notice(this, ...args);
-    return original.apply(this, args);
-  };
-}
-
-watch(AudioNode, "connect", (node) => (context = node.context));
-watch(AudioBufferSourceNode, "start", (_, when) => noteStarts.push(when));
-watch(MediaRecorder, "start", () => (filmStart = context.currentTime));
-watch(MediaRecorder, "stop", () => (filmStop = context.currentTime));
+watch(AudioNode.prototype, "connect", (node) => (context = node.context));
+watch(AudioBufferSourceNode.prototype, "start", (_, when) => noteStarts.push(when));
+watch(MediaRecorder.prototype, "start", () => (filmStart = context.currentTime));
+watch(MediaRecorder.prototype, "stop", () => (filmStop = context.currentTime));
 
 // The file is caught on its way out, and isn't really downloaded.
-let film;
-watch({ prototype: URL }, "createObjectURL", (_, file) => (film = file));
+let download;
+watch(URL, "createObjectURL", (_, file) => (download = file));
 HTMLAnchorElement.prototype.click = () => {};
+
+async function decodeSound(file) {
+  return new OfflineAudioContext(1, 1, 44100).decodeAudioData(await file.arrayBuffer());
+}
 
 // The seconds at which the sound suddenly gets louder.
 function onsetsIn(sound) {
