@@ -9,6 +9,7 @@ import ./state/drafts
 import ./state/lineup
 import ./state/player
 import ./state/program
+import ./state/rescue
 import ./state/shelf
 import ./state/studio
 import ./views/guide { Guide }
@@ -38,7 +39,7 @@ claim never uses studio.change_to except [
 ]
 
 // Nothing saves over the draft that the tabs share without first looking at whose piece it is.
-claim never uses drafts.save except [studio.settle_change]
+claim never uses drafts.save except [rescue.save_change]
 
 view Page() {
   <main

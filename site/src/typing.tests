@@ -22,7 +22,10 @@ test "a mistake is explained, changes nothing, and is forgotten once it's being 
     ("532", "The throws must average to a whole number of balls, and 10 ÷ 3 doesn’t."),
     ("513", "The throws on beats 1 and 2 would land together."),
     ("97", "That takes 8 balls, and she juggles from 1 to 7."),
-    ("123456789", "That’s too long. A loop has up to 16 beats, and an odd pattern has to fit twice."),
+    (
+      "123456789",
+      "That’s too long. A loop has up to 16 beats, and an odd pattern has to fit twice.",
+    ),
   ] {
     tab.type("Siteswap", text)
     tab.click("Juggle it")

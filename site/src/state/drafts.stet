@@ -1,47 +1,31 @@
-// Where her piece is saved. Each tab has a draft, and a new tab opens on one that they all share.
+// Where the user's piece is saved. Each tab has a draft, and a new tab opens on a shared one.
 import page { StorageArea }
-import storage
 import ../rules/piece { Piece }
 
-// Her own piece: this tab's, or in a new tab, the last one that she changed.
-pub fn own() -> Piece? { read(:session) else read(:local) }
+// The last piece that was changed in any tab.
+pub fn shared() -> Piece? { read(:local) }
 
-// What that was when this page last looked at it or saved it.
-var seen = own()
+// The user's own piece: this tab's, or in a new tab, the shared one.
+pub fn own() -> Piece? { read(:session) else shared() }
 
-// Returns true if another page has changed her piece since then.
-pub fn look_again() -> Bool { replace(edit @seen, own()) != @seen }
+pub fn has(piece: Piece) -> Bool { read(:session) == piece or shared() == piece }
 
-pub fn has(piece: Piece) -> Bool { read(:session) == piece or read(:local) == piece }
+// What `own` gave when this page last looked at it or saved it.
+var last_seen = own()
 
-// Her piece's code, if it has been on the shelf since she last changed it.
-live kept = storage.slot<Text>("kept", "", area: :session, shows_notice: false)
-
-pub fn note_kept(piece: Piece) { @kept.set(piece.code()) }
-pub fn was_kept(piece: Piece) -> Bool { @kept.value == piece.code() }
-
-// The code of the shared draft, as this tab last saved it or worked from it. That's the same as the
-// tab's own draft, unless a save has failed.
-live base = storage.slot<Text>("base", "", area: :session, shows_notice: false)
-
-pub fn work_from(piece: Piece) {
-  if read(:local) == piece { @base.set(piece.code()) }
-}
-
-// The shared draft, if another tab saved it and this one isn't working from it.
-pub fn from_other_tab() -> Piece? {
-  shared = try read(:local)
-  if shared.code() == @base.value { none } else { shared }
+// Returns true if another page has changed the user's piece since then.
+pub fn look_again() -> Bool {
+  before = @last_seen
+  @last_seen = own()
+  @last_seen != before
 }
 
 pub fn save_for_tab(piece: Piece) {
   write(:session, piece)
-  work_from(piece)
-  @seen = own()
+  @last_seen = own()
 }
 
 pub fn save(piece: Piece) {
-  @kept.set("")
   write(:local, piece)
   save_for_tab(piece)
 }

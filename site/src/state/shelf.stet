@@ -2,8 +2,7 @@
 import json { Json }
 import storage
 import widgets/toasts
-import ../rules/piece { Piece, opening }
-import ./drafts
+import ../rules/piece { Piece }
 import ./studio
 
 pub data Kept { key code: Text, name: Text }
@@ -21,23 +20,15 @@ live saved = storage.slot(storage_key, Shelf {})
 pub live pieces = @saved.value.pieces
 pub live has_failed = @saved.has_failed
 
-live shows_current = @saved.value.has(studio.piece.code())
+pub live shows_current = @saved.value.has(studio.piece.code())
 
 // A slot goes on showing a change that it couldn't save, and that piece isn't safe yet.
 pub live has_current = not @saved.has_failed and @shows_current
 
-// If the piece leaves the shelf after this, she has removed it, in this tab or another.
-task note_kept {
-  run while @shows_current
-  restart on studio.piece, @saved.has_failed
-
-  if is_stored(studio.piece) { drafts.note_kept(studio.piece) }
-}
-
 pub fn keep_current() { _ = keep(studio.piece) }
 
 // Gives the name that the piece has on the shelf.
-fn keep(piece: Piece) -> Text {
+pub fn keep(piece: Piece) -> Text {
   (code, mood) = (piece.code(), piece.mood)
   @saved.change(shelf => {
     if shelf.pieces.first_where(kept => kept.code == code) is some(kept) { return kept.name }
@@ -48,18 +39,8 @@ fn keep(piece: Piece) -> Text {
   })
 }
 
-// Keeps a piece for her, since another is about to take its place. The notice calls it `what`.
-// Returns false if the shelf couldn't be saved.
-pub fn rescue(piece: Piece, what: Str) -> Bool {
-  if piece == opening() or is_stored(piece) { return true }
-  name = keep(piece)
-  if @saved.has_failed { return false }
-  toasts.show("{what} is on your shelf, as “{name}”.", kind: :success)
-  true
-}
-
 // Whether a reload would find it on the shelf. Once a save has failed, the slot can't tell.
-fn is_stored(piece: Piece) -> Bool {
+pub fn is_stored(piece: Piece) -> Bool {
   text = Storage.get(:local, storage_key) else return false
   json.try_decode<Shelf>(text)?.has(piece.code()) == true
 }

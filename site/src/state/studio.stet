@@ -1,4 +1,4 @@
-// The piece that's being worked on, and each way to change it.
+// The piece that's being worked on, and each way to change it. Each change is saved by `rescue`.
 import random
 import router
 import extra/undo
@@ -12,8 +12,7 @@ import ../rules/pattern { Swap, keeps_locks }
 import ../rules/piece { Piece, Tempo, opening }
 import ./drafts
 import ./program
-import ./sharing
-import ./shelf
+import ./rescue { Cause, Change, Origin }
 
 pub var piece = first_piece()
 pub live pattern = @piece.pattern
@@ -29,21 +28,12 @@ var history = undo.History<Piece>.new()
 pub live can_undo = @history.can_undo()
 pub live can_redo = @history.can_redo()
 
-// Her own piece, for as long as the history starts with the step from it to a linked one.
-var before_link: Piece? = none
-
-// The pieces that couldn't be shelved. She has been told that Undo has them.
-var unkept = List<Piece>()
-
-// The last piece from another tab that couldn't be shelved. She needs only one warning of it.
-var warned_of: Piece? = none
-
 fn linked_piece() -> Piece? { Piece.from_code(try router.query("piece")) }
 
 fn first_piece() -> Piece { linked_piece() else drafts.own() else opening() }
 
-// After Back or Forward, a browser may show a page just as it was left, though she has worked on in
-// another since.
+// After Back or Forward, a browser may show a page just as it was left, though the user has worked
+// on in another since.
 task follow_draft {
   arrive()
   loop {
@@ -52,7 +42,7 @@ task follow_draft {
   }
 }
 
-// A linked piece stays in the address, and out of the drafts, until she changes it.
+// A linked piece stays in the address, and out of the drafts, until it's changed.
 fn arrive() {
   if linked_piece() is none {
     if router.query("piece") is not none {
@@ -61,10 +51,10 @@ fn arrive() {
     }
 
     drafts.save_for_tab(@piece)
+    rescue.note_arrival(@piece)
   } else if drafts.own() is some(own) and own != @piece {
-    drafts.work_from(own)
     @history.record(own)
-    @before_link = own
+    rescue.note_arrival(own, is_behind_link: true)
     toasts.show("Opened a shared piece. Undo brings back your own.")
   }
 }
@@ -72,20 +62,16 @@ fn arrive() {
 fn start_over() {
   @piece = first_piece()
   @selected = none
-  @before_link = none
   @history.clear()
-  for promised in @unkept { @history.record(promised) }
+  rescue.forget_link()
+  for promised in rescue.promised_to_undo { @history.record(promised) }
   arrive()
 }
 
-// Puts another piece on the stage, with its own locks in place of this one's.
-pub fn open(take other: Piece) {
+// Puts a kept piece on the stage, with its own locks in place of this one's.
+pub fn open(take kept: Piece) {
   program.back_to_piece()
-
-  // A piece that has been on the shelf is either still there, or one that she's weeding out.
-  is_hers = linked_piece() is none or drafts.has(@piece)
-  if is_hers and other != @piece and not drafts.was_kept(@piece) { shelve(@piece) }
-  change_to(other)
+  change_to(kept, cause: :kept_piece)
 }
 
 // Changes the piece around its locks. Each caller has to prove that it does.
@@ -95,56 +81,31 @@ fn revise(take next: Piece) {
   change_to(next)
 }
 
-fn change_to(take next: Piece) {
+fn change_to(take next: Piece, cause: Cause = :revision) {
   if next == @piece { return }
-  if linked_piece() is not none {
-    shelve_own()
-  } else if not @can_undo {
-    // She has gone back to her own piece, and is working on it.
-    @before_link = none
-  }
-
-  drafts.work_from(@piece)
+  from = origin()
   @history.record(replace(edit @piece, next))
-  settle_change()
+  settle_change(cause, from)
 }
 
 pub fn step_back() {
-  if @history.undo(edit @piece) { settle_change() }
+  from = origin()
+  if @history.undo(edit @piece) { settle_change(:undo, from) }
 }
 
 pub fn step_forward() {
-  // Going forward into the link again puts its piece in the drafts, as a change to it would.
-  if @can_redo and not @can_undo { shelve_own() }
-  if @history.redo(edit @piece) { settle_change() }
+  from = origin()
+  if @history.redo(edit @piece) { settle_change(:redo, from) }
 }
 
-fn shelve_own() {
-  if @before_link is some(own) { shelve(own) }
+fn origin() -> Origin {
+  Origin { piece: @piece, is_linked: linked_piece() is not none, is_first_step: not @can_undo }
 }
 
-fn shelve(own: Piece) {
-  if shelf.rescue(own, "Your own piece") { return }
-  @unkept.push(own)
-  warn("Your own piece wasn’t kept, since the shelf couldn’t be saved. Undo still has it.")
-}
-
-// This tab's Undo never had that piece, so the warning is all that's left of it.
-fn shelve_other_tabs(other: Piece) {
-  what = "Your piece from another tab"
-  if shelf.rescue(other, what) or @warned_of == other { return }
-  @warned_of = other
-  link = sharing.link_to(other)
-  warn("{what} wasn’t kept, since the shelf couldn’t be saved. Here’s its link: {link}")
-}
-
-fn warn(text: Str) { toasts.show(text, kind: :warning, duration: 0s) }
-
-fn settle_change() {
+fn settle_change(cause: Cause, take from: Origin) {
   program.back_to_piece()
   if @selected is some(slot) and slot >= @pattern.length() { @selected = none }
-  if drafts.from_other_tab() is some(other) and other != @piece { shelve_other_tabs(other) }
-  drafts.save(@piece)
+  rescue.save_change(Change { cause, from, to: @piece })
 
   // With the link still in the address, a reload would undo the change.
   if router.query("piece") is not none { router.replace("/") }
