@@ -33,7 +33,7 @@ pub action film() {
 
   player.play_aloud()
   if not player.has_sound { return }
-  player.rewind()
+  player.rewind(:after_lead_in)
   await next_draw()
   if not Camera.start() {
     toasts.show("This browser can’t record video. The sound and a link still work.", kind: :error)

@@ -18,15 +18,17 @@ tested claim @performance.pattern == program.show.pattern
 // A routine has no throw that isn't written.
 tested claim program.run is none or @performance.follows(@performance.pattern)
 
-// How far it is from the performance's tick to the next, from 0 to 1. It's 1 only just after a cut
-// to the top, when that tick has come but has yet to be played.
+// Just after a cut to the top, the tick after the performance's has come, but has yet to be played.
+var is_tick_due = false
+
+// How far it is from `tick` to the next, from 0 up to 1.
 var part_of_tick = 0.0
 var gravity = gravity_for(program.show.pattern.highest)
 
-pub live tick = @performance.tick + Int(@part_of_tick >= 1.0)
+pub live tick = @performance.tick + Int(@is_tick_due)
 
 // In beats.
-pub live time = (F64(@performance.tick) + @part_of_tick) / F64(ticks_per_beat)
+pub live time = (F64(@tick) + @part_of_tick) / F64(ticks_per_beat)
 
 live passage = program.show.passage_on(@tick)
 
@@ -66,9 +68,10 @@ task join_pattern {
 
   pattern = program.show.pattern
   is_routine_on = program.run is not none
-  if replace(edit @was_routine_on, is_routine_on) or is_routine_on {
-    rewind()
-    @part_of_tick = 1.0
+  is_to_or_from_routine = is_routine_on or @was_routine_on
+  @was_routine_on = is_routine_on
+  if is_to_or_from_routine {
+    rewind(:at_once)
   } else if @performance.can_work_into(pattern) and (@is_playing or @performance.follows(pattern)) {
     @performance.work_into(pattern)
   } else {
@@ -76,9 +79,13 @@ task join_pattern {
   }
 }
 
-// Goes to just before the start of the loop, so that its first note is still to come.
-pub fn rewind() {
+// A lead-in lasts one tick.
+pub type Start = at_once | after_lead_in
+
+// The performance goes to the tick before the top, so that its first note is still to come.
+pub fn rewind(start: Start) {
   cut_to(ticks_in_loop(program.show.pattern) - 1)
+  @is_tick_due = start == :at_once
   @part_of_tick = 0.0
 }
 
@@ -107,14 +114,17 @@ task perform {
 fn advance(seconds: F64, now: F64) {
   @seconds_played += seconds
   @gravity = mix(@gravity, gravity_for(program.show.pattern.highest), seconds * 2.0)
-  @part_of_tick += seconds / tick_seconds()
-  while @part_of_tick >= 1.0 {
-    (overshoot, ended_tick) = (@part_of_tick - 1.0, tick_seconds())
+  var ticks_due = F64(Int(@is_tick_due)) + @part_of_tick + seconds / tick_seconds()
+  while ticks_due >= 1.0 {
+    (overshoot, ended_tick) = (ticks_due - 1.0, tick_seconds())
     play_tick(now - overshoot * ended_tick)
 
     // The new tick may be the first of another tempo.
-    @part_of_tick = overshoot * (ended_tick / tick_seconds())
+    ticks_due = overshoot * (ended_tick / tick_seconds())
   }
+
+  @is_tick_due = false
+  @part_of_tick = ticks_due
 }
 
 fn tick_seconds() -> F64 {
