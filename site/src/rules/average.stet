@@ -90,6 +90,8 @@ proof fn forgets(pattern: Pattern, from: Int, to: Int, beat: Int) {
   if from < to { forgets(pattern, from, to - 1, beat) }
 }
 
+// This is `never_collides` for beats of any size, which the proofs that count landings go over.
+// That one is about code that runs, so it holds only of beats that fit in an Int.
 pub proof fn lands_apart(pattern: Pattern, a: Int, b: Int) {
   require a != b
   claim landing_of(pattern, a) != landing_of(pattern, b)

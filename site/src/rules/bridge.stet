@@ -4,6 +4,9 @@ import ./due { Due, after_throw, due_at_top, heights_of, juggle }
 import ./keyboard { Beats, Key, can_reach, hand_on, lowest_bounce, max_beats, nearest_in_reach }
 import ./pattern { Pattern, Throw }
 
+// After `max_beats` every ball has come down, and one more beat makes the number even.
+pub const max_bridge_length = max_beats + 1
+
 // A ball that lands within those beats can be sent wherever it's wanted. One that stays in the air
 // throughout has to be on its way there already.
 fn can_become(due: Due, wanted: Due, beats: Int) -> Bool { (due >> beats) & ~wanted == 0 }
@@ -13,11 +16,11 @@ fn can_become(due: Due, wanted: Due, beats: Int) -> Bool { (due >> beats) & ~wan
 fn heights_between(from: Due, wanted: Due) -> List<Beats> {
   proved require from.count_ones() == wanted.count_ones()
   claim juggle(from, result) == some(wanted)
-  claim result.size % 2 == 0 and result.size <= max_beats + 1
+  claim result.size % 2 == 0 and result.size <= max_bridge_length
 
   var length = 0
   while not can_become(from, wanted, length) {
-    invariant length % 2 == 0 and 0 <= length <= max_beats + 1
+    invariant length % 2 == 0 and 0 <= length <= max_bridge_length
 
     length += 2
   }
@@ -93,7 +96,7 @@ spec fn borrows_key(throw: Throw, slot: Int, pattern: Pattern, landing: Int) -> 
 pub fn bridge(from: Pattern, next: Pattern) -> List<Throw> {
   require from.balls == next.balls
   claim juggle(due_at_top(from), heights_of(result)) == some(due_at_top(next))
-  claim result.size % 2 == 0 and result.size <= max_beats + 1
+  claim result.size % 2 == 0 and result.size <= max_bridge_length
   claim every slot, throw in result { can_reach(hand_on(slot), throw.beats, throw.key) }
   claim every slot, throw in result {
     borrows_key(throw, slot, next, slot + throw.beats - result.size)

@@ -2,13 +2,14 @@
 // call it a state.
 import ./average { average_is_ball_count, landing_after, landing_of, lands_apart }
 import ./keyboard { Beats, max_beats }
-import ./pattern { Pattern, Throw, landing_slot }
+import ./pattern { Pattern, Throw, landing_slot, min_length }
 
 part proofs/loops
 part proofs/rounds
 
-// Bit n is set if a ball is due n beats from now.
-pub type Due = u16 where it < 1 << max_beats
+// Bit n is set if a ball is due n beats from now. None is due as late as `max_beats`.
+pub type Due = u16 where it < due_limit
+const due_limit = 1 << max_beats
 
 // How the balls are due a beat later, or none if that throw can't be made. A 0 takes an empty hand,
 // and any other throw takes a ball and a free landing.
@@ -56,9 +57,14 @@ pub proof fn juggles_on(from: Due, first: [Beats], then: [Beats]) {
   if then.size > 0 { juggles_on(from, first, then[..then.size - 1]) }
 }
 
+// The proof lays four rounds end to end, and a list's size has a limit. So a round needs one too,
+// and any will do that's far under that and above the longest routine.
+const max_round_length = 1 << 40
+
 // Throws that leave the balls due as they found them can go round for ever.
 pub proof fn goes_round(due: Due, throws: [Throw]) {
-  require 4 <= throws.size <= 1 << 40 and juggle(due, heights_of(throws)) == some(due)
+  require min_length <= throws.size <= max_round_length
+  require juggle(due, heights_of(throws)) == some(due)
   claim throws.sum(throw => throw.beats) == due.count_ones() * throws.size
   claim every a in 0..throws.size {
     every b in 0..throws.size { a == b or landing_slot(throws, a) != landing_slot(throws, b) }

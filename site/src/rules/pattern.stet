@@ -261,7 +261,8 @@ pub fn Pattern.can_start_on(self, start: Int) -> Bool {
 }
 
 // The rule about one loop is enough for ever: throws on different beats, however many loops apart,
-// never come down together.
+// never come down together. This says so of `throw_on`, which the performance really calls. The
+// proofs that go beyond an Int's range have `lands_apart`, in average.stet.
 pub proof fn never_collides(pattern: Pattern, a: Int, b: Int) {
   require a != b
 

@@ -1,12 +1,12 @@
 // What's performed: a piece, or a whole routine. Either way it's one pattern, which goes round and
 // round, and whose passages each have a mood and a tempo.
-import ./bridge { bridge }
+import ./bridge { bridge, max_bridge_length }
 import ./due { due_at_top, goes_round, heights_of, juggle, juggles_on }
 import ./keyboard { can_reach, hand_on }
 import ./mood { Mood }
-import ./pattern { Highest, Pattern, Throw }
+import ./pattern { Highest, Pattern, Throw, max_length, min_length }
 import ./piece { Piece, Tempo, pulses_per_second }
-import ./routine { Act, Routine }
+import ./routine { Act, Routine, max_loops }
 import ./tune { ticks_per_beat }
 
 // One loop of an act, or the bridge after it. It has the slots `start..end` of the show's pattern,
@@ -58,6 +58,9 @@ spec fn loops_of(passages: [Passage], place: Int) -> Int {
   passages.count(it => it.act == place and not it.is_bridge)
 }
 
+// The most beats that an act can take, with its bridge.
+const max_act_length = max_loops * max_length + max_bridge_length
+
 // Gives none if the routine has no acts.
 pub fn Show.of_routine(routine: Routine) -> Show? {
   claim (result is none) == routine.acts.is_empty()
@@ -76,7 +79,7 @@ pub fn Show.of_routine(routine: Routine) -> Show? {
   for place, act in acts {
     invariant juggle(top, heights_of(script.throws))
       == some(due_at_top(acts[if place == acts.size { 0 } else { place }].piece.pattern))
-    invariant 4 * place <= script.throws.size <= 74 * place
+    invariant min_length * place <= script.throws.size <= max_act_length * place
     invariant is_in_order(script.passages)
       and every it in script.passages { it.act < place and is_as_written(it, script.throws, acts) }
     invariant every earlier in 0..place {
@@ -87,7 +90,7 @@ pub fn Show.of_routine(routine: Routine) -> Show? {
     spec size_before = script.throws.size
     for done in 0..act.loops {
       invariant juggle(top, heights_of(script.throws)) == some(due_at_top(pattern))
-      invariant size_before + 4 * done <= script.throws.size <= size_before + 16 * done
+      invariant min_length * done <= script.throws.size - size_before <= max_length * done
       invariant is_in_order(script.passages) and every it in script.passages {
         it.act + Int(it.is_bridge) <= place and is_as_written(it, script.throws, acts)
       }

@@ -181,4 +181,7 @@ pub fn adopt(text: Str) {
   revise(@piece.with_pattern(compose(read_pattern(text, @pattern), edit rng)))
 }
 
-fn fresh_rng() -> random.Rng { random.new(Random.below(1 << 40)) }
+// This is enough that two regrowings are never likely to share a seed.
+const seed_count = 1 << 40
+
+fn fresh_rng() -> random.Rng { random.new(Random.below(seed_count)) }

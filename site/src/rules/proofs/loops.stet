@@ -7,7 +7,7 @@ spec fn with_ball(due: u16, beat: Beats) -> u16 { due | (1 << beat) }
 
 proof fn adds_a_ball(due: u16, beat: Beats) {
   claim is_due(due, beat) or with_ball(due, beat).count_ones() == due.count_ones() + 1
-  claim if due < 512 and beat < max_beats { with_ball(due, beat) < 512 }
+  claim if due < due_limit and beat < max_beats { with_ball(due, beat) < due_limit }
   claim with_ball(due, beat) >> 1
     == if beat == 0 { due >> 1 } else { with_ball(due >> 1, beat - 1) }
 }
@@ -39,7 +39,7 @@ proof fn landing_is_free(pattern: Pattern, from: Int, to: Int, now: Int, later: 
 proof fn counts_balls(pattern: Pattern, from: Int, to: Int, now: Int) {
   decreases to - from
   require to <= now
-  claim due_from(pattern, from, to, now) < 512
+  claim due_from(pattern, from, to, now) < due_limit
   claim due_from(pattern, from, to, now).count_ones() == landing_after(pattern, from, to, now - 1)
 
   if from < to {
@@ -62,7 +62,7 @@ proof fn forgets_landed(pattern: Pattern, from: Int, to: Int, now: Int) {
 }
 
 proof fn has_every_ball(pattern: Pattern, now: Int) {
-  claim due_on(pattern, now) < 512 and due_on(pattern, now).count_ones() == pattern.balls
+  claim due_on(pattern, now) < due_limit and due_on(pattern, now).count_ones() == pattern.balls
 
   counts_balls(pattern, now - 1 - max_beats, now, now)
   average_is_ball_count(pattern, now - 1)
@@ -88,7 +88,7 @@ proof fn takes_a_ball(due: Due, beats: Beats) {
 
 proof fn loop_is_juggled(pattern: Pattern, beats: Int) {
   decreases beats
-  require 0 <= beats <= pattern.throws.size and due_on(pattern, 0) < 512
+  require 0 <= beats <= pattern.throws.size and due_on(pattern, 0) < due_limit
   claim juggle(due_on(pattern, 0), heights_of(pattern.throws)[..beats]) is some(due)
     and due == due_on(pattern, beats)
 

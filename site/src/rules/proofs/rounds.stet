@@ -72,7 +72,7 @@ proof fn land_in_turn(from: Due, heights: [Beats], early: Int, late: Int) {
 proof fn never_meet(due: Due, round: [Beats], a: Int, b: Int) {
   spec size = round.size
 
-  require 4 <= size <= 1 << 40 and juggle(due, round) == some(due)
+  require min_length <= size <= max_round_length and juggle(due, round) == some(due)
   require 0 <= a < size and 0 <= b < size and a != b
 
   claim (a + round[a]) % size != (b + round[b]) % size
