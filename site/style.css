@@ -15,8 +15,14 @@
 .mood-spooky { --hue: 100 }
 .mood-fiery { --hue: 14 }
 
+/* A card or an act has its own mood, so the color is worked out afresh wherever a hue is set. */
+[class*="mood-"] {
+  --mood-color: hsl(var(--hue) 92% 68%);
+}
+
+/* The lamp keeps the color of the piece's mood all through the page. */
 .page {
-  --lamp: hsl(var(--hue) 92% 68%);
+  --lamp: var(--mood-color);
   --lamp-faint: hsl(var(--hue) 70% 60% / 0.14);
   --on-lamp: #1c1420;
 

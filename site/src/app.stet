@@ -14,12 +14,13 @@ import ./state/shelf
 import ./state/studio
 import ./views/guide { Guide }
 import ./views/inspector { Inspector }
-import ./views/keeping { Keeping, Shelf }
+import ./views/keeping { Keeping }
 import ./views/mutations { Mutations }
 import ./views/playbill { Playbill }
 import ./views/routine { RoutinePanel }
 import ./views/score { Score }
 import ./views/settings { Settings }
+import ./views/shelf as shelf_view { Shelf }
 import ./views/stage { Stage }
 import ./views/toolbar { Toolbar }
 import ./views/typing { Typing }
@@ -35,7 +36,7 @@ claim never uses studio.change_to except [
   studio.revise,
   studio.toggle_lock,
   studio.unlock_all,
-  keeping.perform,
+  shelf_view.perform,
 ]
 
 // Nothing saves over the draft that the tabs share without first looking at whose piece it is.

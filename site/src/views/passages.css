@@ -32,6 +32,6 @@
 }
 
 [aria-current="true"] {
-  background: hsl(var(--hue) 92% 68%);
+  background: var(--mood-color);
   color: var(--on-lamp);
 }

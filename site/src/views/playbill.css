@@ -22,7 +22,7 @@ li {
 }
 
 strong {
-  color: hsl(var(--hue) 92% 68%);
+  color: var(--mood-color);
   font: 700 1rem var(--font-heading);
   overflow-wrap: anywhere;
 }

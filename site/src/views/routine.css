@@ -43,7 +43,7 @@ header {
 
 h3 {
   margin: 0;
-  color: hsl(var(--hue) 92% 68%);
+  color: var(--mood-color);
   font: 700 1.1rem var(--font-heading);
   overflow-wrap: anywhere;
 }
@@ -68,7 +68,7 @@ h3 {
 }
 
 .loops button[aria-pressed="true"] {
-  background: hsl(var(--hue) 92% 68%);
+  background: var(--mood-color);
   color: var(--on-lamp);
   font-weight: 700;
 }

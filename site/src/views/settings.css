@@ -29,7 +29,7 @@
 }
 
 .choices button[aria-pressed="true"] {
-  background: hsl(var(--hue) 92% 68%);
+  background: var(--mood-color);
   color: var(--on-lamp);
   font-weight: 700;
 }
