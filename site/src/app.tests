@@ -1,5 +1,5 @@
 import test_tabs { BrowserTab, TestColor, css, open_blank_tab, open_tab, wait }
-import ./helpers { DarkProjector, expect_one_piece_shown, open_performing }
+import ./helpers { DarkProjector, click_all, expect_one_piece_shown, open_performing }
 import ./rules/piece { Piece }
 import ./stage/motion { ball_at, gravity_for }
 import ./stage/projector { Projector }
@@ -61,7 +61,7 @@ test "the longest pattern fits a phone, where the stage stays in sight of the co
   tab.set_reduced_motion(true)
   tab.resize(360, 740)
   tab.visit("/")
-  for step in ["16 beats", "Fiery", "Keep this piece"] { tab.click(step) }
+  click_all(tab, ["16 beats", "Fiery", "Keep this piece"])
   expect not tab.overflows_horizontally(css("html"))
   tab.scroll_by(css(".mutations"), 0.0, 300.0)
   expect tab.bounding_box(css("canvas")).y == 0.0
@@ -85,7 +85,8 @@ test "nothing that's done at random breaks the page" with Projector = DarkProjec
   expect_one_piece_shown(tab)
 }
 
-test "nor does it with a routine on the stage" with Projector = DarkProjector {} {
+test "nothing that's done at random breaks the page while a routine is on the stage"
+    with Projector = DarkProjector {} {
   set_time_limit(120s)
   tab = open_performing("A1 D1 F2")
   tab.set_frame_rate(4)

@@ -1,7 +1,7 @@
 // Building a routine from the shelf, and reading it.
 import test_tabs { BrowserTab, css, open_blank_tab, open_tab, wait }
 import ./helpers {
-  DarkProjector, act_names, add_acts, fill_shelf, move_act, open_with_shelf, written,
+  DarkProjector, act_names, add_acts, click_all, fill_shelf, move_act, open_with_shelf, written,
 }
 import ./rules/samples { code_of }
 import ./stage/projector { Projector }
@@ -104,7 +104,7 @@ test "an act that no longer fits isn't put back" {
   tab.click("Put it back")
   expect tab.is_visible("“A” can’t be put back. It has 3 balls, and the routine has 4.")
   for _ in 0..5 { tab.click("Add to routine: G") }
-  for step in ["Remove act 1, G", "Add to routine: G", "Put it back"] { tab.click(step) }
+  click_all(tab, ["Remove act 1, G", "Add to routine: G", "Put it back"])
   expect tab.is_visible("“G” can’t be put back. A routine has at most 6 acts.")
   expect act_names(tab).join("") == "GGGGGG"
 }

@@ -1,5 +1,5 @@
 import test_tabs { css, open_tab }
-import ./helpers { DarkProjector, QuietSpeaker, numbers }
+import ./helpers { DarkProjector, QuietSpeaker, locked_throws, numbers }
 import ./sound/speaker { Speaker }
 import ./stage/projector { Projector }
 
@@ -14,7 +14,7 @@ test "each shortcut does what the guide says" {
   expect tab.is_disabled("Undo")
   tab.click("Beat 2: 5")
   tab.press("l")
-  expect tab.texts(css(".locked .throw")) == ["5"]
+  expect locked_throws(tab) == ["5"]
   tab.press("r")
   grown = numbers(tab)
   tab.press("ctrl+z")

@@ -1,6 +1,8 @@
 import random
 import test_tabs { BrowserTab, becomes_true, css, open_tab, wait }
-import ./helpers { DarkProjector, QuietSpeaker, heard, open_performing, piece_in, shelf_names }
+import ./helpers {
+  DarkProjector, QuietSpeaker, click_all, heard, open_performing, piece_in, shelf_names,
+}
 import ./rules/piece { Tempo }
 import ./rules/show { Show }
 import ./rules/tune { notes }
@@ -42,7 +44,7 @@ test "a video has whole loops from the top, with sound, even if the show was pau
 
 test "a loop that's started elsewhere is filmed from its new start" {
   tab = open_slowly()
-  for step in ["Beat 5: 6", "Start here", "Record a video"] { tab.click(step) }
+  click_all(tab, ["Beat 5: 6", "Start here", "Record a video"])
   wait(11s)
   expect saved_names() == ["jugglers-piano-633534537531-sunny"]
   expect heard()[..33].join(" ") + " " == "A5 F5 C5 A4 D4 G4 B4 D5 C5 E5 G4 ".repeat(3)
@@ -148,10 +150,7 @@ test "changing, restarting or leaving the routine cancels its video" {
 
 test "her piece's video goes on while the routine is changed, but not once that's performed" {
   tab = open_performing("A1")
-  for step in ["Perform A", "Record a video", "2 loops of act 1", "1 loop of act 1"] {
-    tab.click(step)
-  }
-
+  click_all(tab, ["Perform A", "Record a video", "2 loops of act 1", "1 loop of act 1"])
   expect tab.is_visible("Recording")
 
   // This routine is just her piece, but the cut would be in the film.
@@ -177,7 +176,7 @@ test "copying and keeping don't interrupt a video" {
   expect tab.is_disabled("Download the sound")
   tab.click("Copy the pattern")
   expect tab.copied() == "3333"
-  for step in ["Copy a link", "Keep this piece"] { tab.click(step) }
+  click_all(tab, ["Copy a link", "Keep this piece"])
   expect tab.is_visible("Recording")
   wait(9s)
   expect saved_names() == ["jugglers-piano-routine"] and tab.is_enabled("Download the sound")

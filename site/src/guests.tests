@@ -1,20 +1,15 @@
 // A routine's link performs it for a friend, and leaves all that's theirs alone.
 import test_tabs { BrowserTab, css, open_tab, wait }
 import ./helpers {
-  DarkProjector, QuietSpeaker, act_names, add_acts, expect_one_piece_shown, heard, marked_slot,
-  open_performing, open_with_shelf, performed, piece_in, written,
+  DarkProjector, QuietSpeaker, act_names, add_acts, click_all, copied_address,
+  expect_one_piece_shown, heard, marked_slot, open_performing, open_with_shelf, performed, piece_in,
+  written,
 }
 import ./rules/samples { code_of, routine_of }
 import ./sound/speaker { Speaker }
 import ./stage/projector { Projector }
 
 with test_tabs, Projector = DarkProjector {}, Speaker = QuietSpeaker {}
-
-fn copied_address(tab: BrowserTab) -> Text {
-  tab.click("Copy a link")
-  (_, query) = (tab.copied() else "").cut('?')
-  "/?{query else ""}"
-}
 
 fn link() -> Text { "/?routine={routine_of("A1 D1").code()}" }
 
@@ -23,7 +18,7 @@ fn open_friend() -> BrowserTab {
   friend = open_with_shelf("C G", browser: "friend")
   friend.set_frame_rate(12)
   add_acts(friend, "G2")
-  for step in ["Smoky", "Lock beat 2"] { friend.click(step) }
+  click_all(friend, ["Smoky", "Lock beat 2"])
   friend
 }
 
@@ -78,7 +73,7 @@ test "a friend can copy the routine, but can't edit it or their own behind it" {
   friend.visit(link())
   expect friend.texts(css(".routine button")) == ["Perform the routine"]
   expect friend.is_disabled("Add to routine: C") and friend.is_disabled("Undo")
-  for step in ["Perform the routine", "Copy the pattern"] { friend.click(step) }
+  click_all(friend, ["Perform the routine", "Copy the pattern"])
   expect friend.copied() == "3333 34 5151 23" and copied_address(friend) == link()
   expect saved_in(friend) == saved
 }
@@ -121,6 +116,6 @@ test "her routine can be performed over a linked piece, which still doesn't cost
   friend = open_friend()
   friend.visit("{link()}&piece={code_of("B")}")
   expect performed(friend) == "" and written(friend) == "7171 7171"
-  for step in ["Perform the routine", "Back to my piece", "Wild"] { friend.click(step) }
+  click_all(friend, ["Perform the routine", "Back to my piece", "Wild"])
   expect friend.is_visible("Your own piece is on your shelf, as “Smoky no. 3”.")
 }

@@ -26,12 +26,18 @@ pub QuietSpeaker is Speaker {
   fn play(self, _mood: Mood, _key: Key, _beats: Beats, _struck_at: F64) {}
 }
 
+pub fn click_all(tab: BrowserTab, targets: [Str]) {
+  for target in targets { tab.click(target) }
+}
+
 pub fn click_if_offered(tab: BrowserTab, target: Str) {
   if tab.count(target) == 1 and tab.is_enabled(target) { tab.click(target) }
 }
 
 // The throws in the score.
 pub fn numbers(tab: BrowserTab) -> Text { tab.texts(css(".throw")).join("") }
+
+pub fn locked_throws(tab: BrowserTab) -> List<Text> { tab.texts(css(".locked .throw")) }
 
 // The throws on the stage's bunting.
 pub fn shown_numbers() -> Text { last_scene().numbers.map(number => "{number}").join("") }
@@ -49,13 +55,23 @@ pub fn piece_in(tab: BrowserTab) -> Piece {
   Piece.from_code(code) else panic("{code} isn't a piece")
 }
 
+// Presses Link, and gives what it copied, without the site's name.
+pub fn copied_address(tab: BrowserTab) -> Text {
+  tab.click("Copy a link")
+  (_, query) = (tab.copied() else "").cut('?')
+  "/?{query else ""}"
+}
+
+// The code in the link to the piece that's on the stage.
+pub fn copied_code(tab: BrowserTab) -> Text { copied_address(tab).replace("/?piece=", "") }
+
 // The score, the stage and what's saved are all of the same piece.
 pub fn expect_one_piece_shown(tab: BrowserTab) {
   piece = piece_in(tab)
   (pattern, mood) = (piece.pattern, piece.mood)
   expect numbers(tab) == pattern.numbers() and shown_numbers() == pattern.numbers()
   expect last_scene().mood == mood and last_scene().flights.size == pattern.balls
-  expect tab.texts(css(".locked .throw"))
+  expect locked_throws(tab)
     == pattern.throws.filter(throw => throw.is_locked).map(throw => "{throw.beats}")
   expect tab.texts(css(".note")) == notes(pattern).map(note => mood.letter(note.key))
 }
@@ -72,6 +88,9 @@ pub fn fill_shelf(tab: BrowserTab, letters: Str) {
   pieces = letters.words().list().map(it => "\{\"code\":\"{code_of(it)}\",\"name\":\"{it}\"}")
   tab.store(:local, "shelf", "\{\"pieces\":[{pieces.join(",")}],\"count\":{pieces.size}}")
 }
+
+// What each card on the shelf says of its piece, such as "4 balls · Sunny · Lively".
+pub fn cards(tab: BrowserTab) -> List<Text> { tab.texts(css(".perform small")) }
 
 pub fn shelf_names(tab: BrowserTab) -> List<Text> {
   List.filled_by(tab.count(css(".shelf li")), place => {
@@ -119,6 +138,6 @@ pub fn open_performing(words: Str) -> BrowserTab {
   tab = open_with_shelf(Set.of(words.words().list().map(word => "{word[..1]}")).keys().join(" "))
   tab.set_frame_rate(12)
   add_acts(tab, words)
-  for step in ["Hear the tune", "Perform the routine"] { tab.click(step) }
+  click_all(tab, ["Hear the tune", "Perform the routine"])
   tab
 }

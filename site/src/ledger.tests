@@ -80,7 +80,7 @@ test "whatever she does in one tab, no piece of hers is lost, and none is shelve
   expect_ledger_kept(1, each(0..4))
 }
 
-test "nor is one when she goes between tabs, and closes them" {
+test "as she goes between tabs and closes them, no piece is lost, or shelved without need" {
   set_time_limit(120s)
   expect_ledger_kept(each(2, 3), each(0..3))
 }

@@ -1,6 +1,8 @@
 // Trying out a friend's link never costs her the piece that she was working on.
 import test_tabs { BrowserTab, css, open_blank_tab, open_tab, wait }
-import ./helpers { DarkProjector, click_if_offered, numbers, piece_in }
+import ./helpers {
+  DarkProjector, cards, click_all, click_if_offered, locked_throws, numbers, piece_in,
+}
 import ./stage/projector { Projector }
 
 with test_tabs, Projector = DarkProjector {}
@@ -14,11 +16,9 @@ const kept_notice = "Your own piece is on your shelf, as “Dreamy no. 1”."
 const lost_notice =
   "Your own piece wasn’t kept, since the shelf couldn’t be saved. Undo still has it."
 
-fn cards(tab: BrowserTab) -> List<Text> { tab.texts(css(".perform small")) }
-
 test "changing a friend's piece puts hers on the shelf, whole, and says so" {
   tab = open_tab("/")
-  for step in ["Dreamy", "Lock beat 2"] { tab.click(step) }
+  click_all(tab, ["Dreamy", "Lock beat 2"])
   tab.visit(link)
   expect cards(tab).is_empty()
   tab.click("Study")
@@ -28,7 +28,7 @@ test "changing a friend's piece puts hers on the shelf, whole, and says so" {
   expect numbers(tab) == "5313" and piece_in(tab).code() == "smoky.wild.5.5313.hfgi"
   expect cards(tab) == ["4 balls · Dreamy · Lively"]
   tab.click("Perform Dreamy no. 1")
-  expect piece_in(tab).code() == hers and tab.texts(css(".locked .throw")) == ["5"]
+  expect piece_in(tab).code() == hers and locked_throws(tab) == ["5"]
 }
 
 fn open_link_over(own: Str, address: Str = link) -> BrowserTab {
@@ -53,7 +53,7 @@ test "every way to change a friend's piece puts hers on the shelf" {
     ["531"],
     ["Undo", "Redo"],
   )
-  for step in steps { tab.click(step) }
+  click_all(tab, steps)
   expect tab.is_visible(kept_notice) and cards(tab).size == 1
   tab.click("Perform Dreamy no. 1")
   expect piece_in(tab).code() == hers
@@ -110,10 +110,7 @@ test "if she leaves the link and comes back by Redo, hers is shelved even a seco
 
 test "opening a piece from the shelf in place of a link puts hers there too" {
   tab = open_link_over(hers)
-  for step in ["Fiery", "Keep this piece", "Remove Dreamy no. 1", "Undo", "Undo"] {
-    tab.click(step)
-  }
-
+  click_all(tab, ["Fiery", "Keep this piece", "Remove Dreamy no. 1", "Undo", "Undo"])
   tab.visit(link)
   tab.click("Perform Fiery no. 2")
   expect tab.is_visible("Your own piece is on your shelf, as “Dreamy no. 3”.")
@@ -143,9 +140,9 @@ test "nothing is added if hers is the opening piece, or the linked one, or she h
 
 test "nothing is added while she only watches, or once she's back at work on her own" {
   tab = open_link_over(hers)
-  for step in ["Pause", "Beat 1: 5", "Easy", "Copy a link"] { tab.click(step) }
+  click_all(tab, ["Pause", "Beat 1: 5", "Easy", "Copy a link"])
   tab.reload()
-  for step in ["Undo", "Regrow", "Undo", "Redo"] { tab.click(step) }
+  click_all(tab, ["Undo", "Regrow", "Undo", "Redo"])
   expect cards(tab).is_empty()
 }
 
@@ -167,7 +164,7 @@ test "if the shelf can't be saved, the change goes ahead, and she's told that Un
   wait(1m)
   expect tab.is_visible(lost_notice)
   for _ in 0..2 { tab.click("Undo") }
-  expect numbers(tab) == "753163353453" and tab.texts(css(".locked .throw")) == ["5"]
+  expect numbers(tab) == "753163353453" and locked_throws(tab) == ["5"]
 
   // The card that the failed save left on the shelf doesn't pass for a kept piece.
   tab.set_storage_full(false)
@@ -179,10 +176,10 @@ test "if the shelf can't be saved, the change goes ahead, and she's told that Un
 
 test "a full shelf gives no warning about a piece that's safely on it" {
   tab = open_link_over(hers)
-  for step in ["Undo", "Keep this piece"] { tab.click(step) }
+  click_all(tab, ["Undo", "Keep this piece"])
   tab.visit(link)
   tab.set_storage_full(true)
-  for step in ["Keep this piece", "Study"] { tab.click(step) }
+  click_all(tab, ["Keep this piece", "Study"])
   expect not tab.is_visible(lost_notice)
 }
 

@@ -1,5 +1,5 @@
 import test_tabs { BrowserTab, css, open_tab }
-import ./helpers { DarkProjector, numbers }
+import ./helpers { DarkProjector, click_all, numbers }
 import ./stage/projector { Projector }
 
 with test_tabs, Projector = DarkProjector {}
@@ -97,6 +97,6 @@ test "a throw that's picked is let go when the loop becomes too short for it" {
   expect tab.is_visible("Mutate beat 16")
   tab.click("Undo")
   expect tab.is_visible("Mutate")
-  for step in ["Undo", "Beat 12: 3", "Redo"] { tab.click(step) }
+  click_all(tab, ["Undo", "Beat 12: 3", "Redo"])
   expect tab.is_visible("Mutate")
 }

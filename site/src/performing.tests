@@ -1,8 +1,8 @@
 // Performing the routine, and coming back from it.
 import test_tabs { BrowserTab, css, open_tab, wait }
 import ./helpers {
-  DarkProjector, QuietSpeaker, add_acts, expect_one_piece_shown, heard, last_scene, marked_slot,
-  move_act, open_performing, open_with_shelf, performed, piece_in, shown_numbers,
+  DarkProjector, QuietSpeaker, add_acts, click_all, expect_one_piece_shown, heard, last_scene,
+  marked_slot, move_act, open_performing, open_with_shelf, performed, piece_in, shown_numbers,
 }
 import ./rules/piece { opening }
 import ./sound/speaker { Speaker }
@@ -113,7 +113,7 @@ test "moving an act restarts it too" {
 test "what changes neither the routine nor her piece leaves the routine going" {
   tab = open_performing("A2 B2")
   wait(1100ms)
-  for step in ["2 loops of act 1", "Sunny", "Keep this piece", "Remove A"] { tab.click(step) }
+  click_all(tab, ["2 loops of act 1", "Sunny", "Keep this piece", "Remove A"])
   expect marked_slot(tab) == 3
 }
 
@@ -121,7 +121,7 @@ test "she cuts back to her piece, which is untouched" {
   tab = open_with_shelf("O G")
   tab.set_frame_rate(12)
   add_acts(tab, "G1")
-  for step in ["Beat 2: 5", "Perform the routine"] { tab.click(step) }
+  click_all(tab, ["Beat 2: 5", "Perform the routine"])
   wait(1s)
   tab.press("l")
   expect performed(tab) == "7171"
@@ -135,7 +135,7 @@ test "changing or opening a piece cuts to it" {
   tab = open_with_shelf("C G")
   tab.set_frame_rate(12)
   add_acts(tab, "G1")
-  for step in ["Smoky", "Wild", "Undo", "Perform the routine"] { tab.click(step) }
+  click_all(tab, ["Smoky", "Wild", "Undo", "Perform the routine"])
   wait(1s)
   tab.click(each("Regrow", "Fiery", "Study", "Undo", "Redo", "531", "Perform C", "Perform G"))
   expect_one_piece_shown(tab)
@@ -146,6 +146,6 @@ test "changing or opening a piece cuts to it" {
 test "a routine that has been emptied, in any tab, stays off the stage when it gets a new act" {
   tab = open_performing("A1")
   emptier = [tab, open_tab("/")][each(0, 1)]
-  for step in ["Remove act 1, A", "Put it back"] { emptier.click(step) }
+  click_all(emptier, ["Remove act 1, A", "Put it back"])
   expect performed(tab) == "" and tab.count(css(".score")) == 1
 }

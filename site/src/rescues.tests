@@ -1,15 +1,13 @@
 // Neither a kept piece nor another tab costs her the piece that she was working on.
 import test_tabs { BrowserTab, css, open_tab, wait }
-import ./helpers { DarkProjector, expect_one_piece_shown, piece_in, shelf_names }
+import ./helpers {
+  DarkProjector, click_all, expect_one_piece_shown, locked_throws, piece_in, shelf_names,
+}
 import ./stage/projector { Projector }
 
 with test_tabs, Projector = DarkProjector {}
 
 const hers = "smoky.lively.7.753163353453.kMeibhfgeijh"
-
-fn click_all(tab: BrowserTab, steps: [Str]) {
-  for step in steps { tab.click(step) }
-}
 
 fn make_hers(tab: BrowserTab) { click_all(tab, ["Smoky", "Lock beat 2"]) }
 
@@ -68,7 +66,7 @@ test "if the shelf can't be saved, the kept piece is performed, and Undo has her
     "Your own piece wasn’t kept, since the shelf couldn’t be saved. Undo still has it."
   )
   tab.click("Undo")
-  expect tab.texts(css(".locked .throw")) == ["5"]
+  expect locked_throws(tab) == ["5"]
 }
 
 const link = "/?piece=fiery.easy.5.5313.hfgi"

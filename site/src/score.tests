@@ -1,10 +1,8 @@
 import test_tabs { BrowserTab, css, open_tab, wait }
-import ./helpers { DarkProjector, numbers }
+import ./helpers { DarkProjector, locked_throws, numbers }
 import ./stage/projector { Projector }
 
 with test_tabs, Projector = DarkProjector {}
-
-fn locked_throws(tab: BrowserTab) -> List<Text> { tab.texts(css(".locked .throw")) }
 
 test "the score shows each throw, and the notes in the order that they're heard" {
   tab = open_tab("/")

@@ -1,5 +1,5 @@
 import test_tabs { BrowserTab, css, open_tab, wait }
-import ./helpers { DarkProjector, QuietSpeaker, heard, last_scene, shown_numbers }
+import ./helpers { DarkProjector, QuietSpeaker, click_all, heard, last_scene, shown_numbers }
 import ./rules/performance { Flight }
 import ./sound/speaker { Speaker }
 import ./stage/projector { Projector }
@@ -11,7 +11,7 @@ fn chosen(tab: BrowserTab) -> Text { tab.texts(css(".settings [aria-pressed=true
 test "the pattern grows to the balls, the highest throw and the length that are chosen" {
   tab = open_tab("/")
   expect chosen(tab) == "4 7 12 Sunny Lively"
-  for choice in ["3 balls", "Throws up to 6", "8 beats"] { tab.click(choice) }
+  click_all(tab, ["3 balls", "Throws up to 6", "8 beats"])
   expect chosen(tab) == "3 6 8 Sunny Lively"
   scene = last_scene()
   expect (scene.numbers.size, scene.numbers.sum(), scene.numbers.max()) == (8, 24, some(6))
@@ -29,7 +29,7 @@ test "more balls raise the highest throw, which can't then go under them" {
 
 test "choosing what's already chosen changes nothing" {
   tab = open_tab("/")
-  for choice in ["4 balls", "Throws up to 7", "12 beats", "Sunny", "Lively"] { tab.click(choice) }
+  click_all(tab, ["4 balls", "Throws up to 7", "12 beats", "Sunny", "Lively"])
   expect shown_numbers() == "753163353453" and tab.is_disabled("Undo")
 }
 
@@ -72,7 +72,7 @@ test "regrowing while paused shows the new pattern's throws at once" {
 
 test "a mood retunes the same tune, and a tempo changes its pace" {
   tab = open_tab("/")
-  for choice in ["Wistful", "Easy", "Hear the tune"] { tab.click(choice) }
+  click_all(tab, ["Wistful", "Easy", "Hear the tune"])
   expect tab.texts(css(".scale")) == ["C minor"]
 
   // A loop of 12 beats takes 4.8 seconds, and the second one's first note comes just after that.

@@ -1,12 +1,14 @@
 import test_tabs { css, open_blank_tab, open_tab }
-import ./helpers { DarkProjector, add_acts, numbers, open_with_shelf }
+import ./helpers {
+  DarkProjector, add_acts, click_all, copied_address, locked_throws, numbers, open_with_shelf,
+}
 import ./stage/projector { Projector }
 
 with test_tabs, Projector = DarkProjector {}
 
 test "the piece on the stage outlasts a reload" {
   tab = open_tab("/")
-  for step in ["Regrow", "Smoky"] { tab.click(step) }
+  click_all(tab, ["Regrow", "Smoky"])
   (throws, tune) = (numbers(tab), tab.name_of(css(".roll")))
   tab.reload()
   expect numbers(tab) == throws and tab.name_of(css(".roll")) == tune
@@ -27,12 +29,12 @@ test "the pattern is copied as a juggler would write it" {
 
 test "a link opens the same piece for a friend" {
   tab = open_tab("/")
-  for step in ["Lock beat 2", "Fiery", "Copy a link"] { tab.click(step) }
-  (_, query) = (tab.copied() else "").cut('?')
-  expect query == "piece=fiery.lively.7.753163353453.kMeibhfgeijh"
-  friend = open_tab("/?{query else ""}", browser: "friend")
+  click_all(tab, ["Lock beat 2", "Fiery"])
+  address = copied_address(tab)
+  expect address == "/?piece=fiery.lively.7.753163353453.kMeibhfgeijh"
+  friend = open_tab(address, browser: "friend")
   expect friend.name_of(css(".roll")) == tab.name_of(css(".roll"))
-  expect friend.texts(css(".locked .throw")) == ["5"] and friend.is_disabled("Undo")
+  expect locked_throws(friend) == ["5"] and friend.is_disabled("Undo")
 
   // What she then does to it isn't lost to the link when she reloads.
   friend.click("Regrow")
@@ -85,7 +87,7 @@ test "a piece with no bounces says that it has no tune" {
 
 test "the sound that's downloaded is that of the piece on the stage" {
   tab = open_tab("/")
-  for step in ["Wild", "Smoky", "Download the sound"] { tab.click(step) }
+  click_all(tab, ["Wild", "Smoky", "Download the sound"])
   [file] = tab.downloads() else panic("there should be one file")
   expect file.name == "jugglers-piano-753163353453-smoky.wav"
 
@@ -96,9 +98,9 @@ test "the sound that's downloaded is that of the piece on the stage" {
 test "the pattern and the sound are the routine's, just while it's on the stage" {
   tab = open_with_shelf("A B")
   add_acts(tab, "A2 B2")
-  for step in ["Perform the routine", "Copy the pattern", "Download the sound"] { tab.click(step) }
+  click_all(tab, ["Perform the routine", "Copy the pattern", "Download the sound"])
   expect tab.copied() == "3333 3333 34 5151 5151 23"
-  for step in ["Back to my piece", "Copy the pattern", "Download the sound"] { tab.click(step) }
+  click_all(tab, ["Back to my piece", "Copy the pattern", "Download the sound"])
   expect tab.copied() == "753163353453"
   [routine, piece] = tab.downloads() else panic("there should be two files")
   expect piece.name == "jugglers-piano-753163353453-sunny.wav"

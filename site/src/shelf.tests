@@ -1,14 +1,12 @@
 import test_tabs { BrowserTab, css, open_blank_tab, open_tab, role }
-import ./helpers { DarkProjector, numbers }
+import ./helpers { DarkProjector, cards, click_all, locked_throws, numbers }
 import ./stage/projector { Projector }
 
 with test_tabs, Projector = DarkProjector {}
 
-fn cards(tab: BrowserTab) -> List<Text> { tab.texts(css(".perform small")) }
-
 fn keep_two(tab: BrowserTab) {
   tab.click("Keep this piece")
-  for step in ["3 balls", "Fiery", "Wild", "Keep this piece"] { tab.click(step) }
+  click_all(tab, ["3 balls", "Fiery", "Wild", "Keep this piece"])
 }
 
 test "a kept piece outlasts a reload, and comes back with its tune and its locks" {
@@ -21,14 +19,14 @@ test "a kept piece outlasts a reload, and comes back with its tune and its locks
   expect cards(tab) == ["3 balls · Fiery · Wild", "4 balls · Sunny · Lively"]
   tab.click("Perform Fiery no. 2")
   tab.click("Perform Sunny no. 1")
-  expect numbers(tab) == "753163353453" and tab.texts(css(".locked .throw")) == ["5"]
+  expect numbers(tab) == "753163353453" and locked_throws(tab) == ["5"]
   expect tab.texts(css(".note")).join(" ") == "C E G A F C A D G B D"
   expect tab.texts(css(".current strong")) == ["753163353453"]
 }
 
 test "a card sketches its own tune, whatever is on the stage" {
   tab = open_tab("/")
-  for step in ["Keep this piece", "4 beats"] { tab.click(step) }
+  click_all(tab, ["Keep this piece", "4 beats"])
   expect tab.count(css(".perform .sketch circle")) == 11
 }
 
@@ -51,10 +49,7 @@ test "a piece that's removed can be put back in its place" {
 
 test "a piece that's kept again before it's put back is there just once" {
   tab = open_tab("/")
-  for step in ["Keep this piece", "Remove Sunny no. 1", "Keep this piece", "Put it back"] {
-    tab.click(step)
-  }
-
+  click_all(tab, ["Keep this piece", "Remove Sunny no. 1", "Keep this piece", "Put it back"])
   expect cards(tab).size == 1
 }
 
@@ -62,7 +57,7 @@ test "a piece that's kept again before it's put back gets its name back" {
   tab = open_tab("/")
   tab.click("Keep this piece")
   tab.type("Name of 753163353453", "Sunday best")
-  for step in ["Remove Sunday best", "Keep this piece", "Put it back"] { tab.click(step) }
+  click_all(tab, ["Remove Sunday best", "Keep this piece", "Put it back"])
   expect tab.value("Name of 753163353453") == "Sunday best"
 }
 
@@ -78,7 +73,7 @@ test "whatever either tab does meanwhile, a piece is put back once, under its ow
     ["Fiery", "Keep this piece"],
     ["Keep this piece", "Fiery", "Keep this piece"],
   )
-  for step in steps { meanwhile.click(step) }
+  click_all(meanwhile, steps)
   one.click("Put it back")
   for tab in [one, other] {
     expect tab.count("Perform Sunday best") == 1
@@ -88,8 +83,8 @@ test "whatever either tab does meanwhile, a piece is put back once, under its ow
 
 test "two tabs share a shelf, and neither loses the other's piece" {
   (one, other) = (open_tab("/"), open_tab("/"))
-  for step in ["Smoky", "Keep this piece"] { one.click(step) }
-  for step in ["Dreamy", "Keep this piece"] { other.click(step) }
+  click_all(one, ["Smoky", "Keep this piece"])
+  click_all(other, ["Dreamy", "Keep this piece"])
   expect cards(one) == ["4 balls · Dreamy · Lively", "4 balls · Smoky · Lively"]
   expect cards(other) == cards(one)
 }

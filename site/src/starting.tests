@@ -1,7 +1,8 @@
 // Starting the loop on the throw that's picked.
 import test_tabs { BrowserTab, css, open_blank_tab, open_tab, wait }
 import ./helpers {
-  DarkProjector, QuietSpeaker, expect_one_piece_shown, heard, last_scene, piece_in, written,
+  DarkProjector, QuietSpeaker, click_all, copied_code, expect_one_piece_shown, heard, last_scene,
+  piece_in, written,
 }
 import ./rules/samples { code_of }
 import ./sound/speaker { Speaker }
@@ -18,12 +19,6 @@ fn start_on(tab: BrowserTab, beat: Int) {
   tab.click("Start here")
 }
 
-fn linked_code(tab: BrowserTab) -> Text {
-  tab.click("Copy a link")
-  (_, code) = (tab.copied() else "").cut('=')
-  code else ""
-}
-
 fn tune(tab: BrowserTab) -> Text { tab.name_of(css(".roll")).replace("The tune: ", "") }
 fn picked(tab: BrowserTab) -> Text { tab.name_of(css(".throw[aria-pressed=true]")) }
 
@@ -31,12 +26,12 @@ test "the loop is turned in one step for Undo, and outlasts a reload" {
   tab = open_piece(code_of("O"))
   start_on(tab, 5)
   expect tab.count(css(".toast")) == 0
-  expect linked_code(tab) == "sunny.lively.7.633534537531.bhfgeijhkmei"
+  expect copied_code(tab) == "sunny.lively.7.633534537531.bhfgeijhkmei"
   expect tune(tab) == "A5, F5, C5, A4, D4, G4, B4, D5, C5, E5, G4"
   expect picked(tab) == "Beat 1: 6" and tab.is_disabled("Start here")
   expect_one_piece_shown(tab)
   tab.click("Undo")
-  expect linked_code(tab) == "sunny.lively.7.753163353453.kmeibhfgeijh" and tab.is_disabled("Undo")
+  expect copied_code(tab) == "sunny.lively.7.753163353453.kmeibhfgeijh" and tab.is_disabled("Undo")
   tab.click("Redo")
   tab.reload()
   tab.click("Copy the pattern")
@@ -53,7 +48,7 @@ test "any throw can be the start, even a rest" {
   )
   tab = open_piece(code)
   start_on(tab, beat)
-  expect linked_code(tab) == wanted and tune(tab) == notes
+  expect copied_code(tab) == wanted and tune(tab) == notes
 }
 
 test "the button is there only while a throw is picked" {
@@ -86,9 +81,9 @@ test "a notice names the beats that can't reach their keys, and Undo brings thos
   )
   tab = open_piece(code)
   start_on(tab, 2)
-  expect tab.is_visible(notice) and linked_code(tab) == wanted
+  expect tab.is_visible(notice) and copied_code(tab) == wanted
   tab.click("Undo")
-  expect linked_code(tab) == code
+  expect copied_code(tab) == code
 }
 
 test "a start that would disturb a lock is dimmed, with the reason, until she unlocks it" {
@@ -101,8 +96,8 @@ test "a start that would disturb a lock is dimmed, with the reason, until she un
     expect tab.is_disabled("Start here") and tab.is_visible(reason)
   }
 
-  for step in ["Unlock all", "Start here"] { tab.click(step) }
-  expect linked_code(tab) == "sunny.lively.5.1353.gihf" and not tab.is_visible(reason)
+  click_all(tab, ["Unlock all", "Start here"])
+  expect copied_code(tab) == "sunny.lively.5.1353.gihf" and not tab.is_visible(reason)
 }
 
 test "she works her way into it, and then plays the tune from its new start" {
@@ -141,13 +136,13 @@ test "the shelf and the routine are left alone, and the new start can save its b
   saved = ["shelf", "routine"].map(key => tab.stored(:local, key))
   tab.click("Perform Sunny no. 2")
   start_on(tab, 3)
-  expect linked_code(tab) == "sunny.lively.5.5223.figk"
+  expect copied_code(tab) == "sunny.lively.5.5223.figk"
   expect tab.texts(css(".perform strong")) == ["2352", "3333"] and written(tab) == "3333 34 2352 23"
   expect ["shelf", "routine"].map(key => tab.stored(:local, key)) == saved and not saved.has(none)
 
   tab.click("Keep this piece")
   tab.click("Remove act 2, Sunny no. 2")
-  for step in ["Add to routine: Sunny no. 3", "1 loop of act 2"] { tab.click(step) }
+  click_all(tab, ["Add to routine: Sunny no. 3", "1 loop of act 2"])
   expect written(tab) == "3333 5223"
   expect tab.texts(css(".routine .length")) == ["8 beats · 2.4 seconds"]
 }
@@ -155,13 +150,13 @@ test "the shelf and the routine are left alone, and the new start can save its b
 test "starting a friend's piece elsewhere puts her own on the shelf" {
   tab = open_tab("/")
   tab.click("Dreamy")
-  own = linked_code(tab)
+  own = copied_code(tab)
   tab.visit("/?piece=sunny.lively.5.5313.hfgi")
   start_on(tab, 2)
   expect tab.is_visible("Your own piece is on your shelf, as “Dreamy no. 1”.")
-  expect linked_code(tab) == "sunny.lively.5.3135.fgih"
+  expect copied_code(tab) == "sunny.lively.5.3135.fgih"
   tab.click("Perform Dreamy no. 1")
-  expect linked_code(tab) == own
+  expect copied_code(tab) == own
 }
 
 const longest = "spooky.study.9.9595959595959595.efghijkjihgfefgh"
@@ -179,7 +174,7 @@ test "on a phone, the button suits a finger, and the score scrolls back to the t
   expect button.height >= 44.0 and button.y + button.height <= 740.0
   expect not tab.overflows_horizontally(css("html"))
   tab.tap("Start here")
-  expect tab.bounding_box("Beat 1: 5").x >= 0.0 and linked_code(tab) == longest_turned
+  expect tab.bounding_box("Beat 1: 5").x >= 0.0 and copied_code(tab) == longest_turned
 }
 
 fn tab_to(tab: BrowserTab, target: Str) {
@@ -199,5 +194,5 @@ test "by the keyboard alone, the focus goes with the throw when the button dims"
   }
 
   expect tab.is_disabled("Start here") and tab.is_focused("Beat 1: 5")
-  expect picked(tab) == "Beat 1: 5" and linked_code(tab) == longest_turned
+  expect picked(tab) == "Beat 1: 5" and copied_code(tab) == longest_turned
 }
