@@ -4,20 +4,8 @@ import ./growth { Recipe, recipe_of, regrow }
 import ./mutation { mutations }
 import ./pattern { Balls, Highest, Length, Pattern }
 import ./performance { Flight, Performance }
-import ./samples { pattern_of, throws_of }
+import ./samples { grown, pattern_of, slots_in, throws_of, with_locks }
 import ./tune { ticks_per_beat }
-
-fn grown(current: Pattern, recipe: Recipe, edit rng: Rng) -> Pattern {
-  regrow(current, recipe, edit rng) else panic("it grows")
-}
-
-fn with_locks(take pattern: Pattern, slots: [Int]) -> Pattern {
-  for slot in slots {
-    if not pattern.throws[slot].is_locked { pattern.toggle_lock(slot) }
-  }
-
-  pattern
-}
 
 // Plays on, and gives the flights that began on each beat.
 fn play(edit show: Performance, beats: Int) -> List<(Int, List<Flight>)> {
@@ -46,11 +34,11 @@ test "none of 400 regrowings in mid-show misses a locked throw" {
   set_time_limit(120s)
   recipe = Recipe { balls: 4, highest: 7, length: 12 }
   var rng = random.new(1)
-  var pattern = grown(pattern_of("3333"), recipe, edit rng)
-  for _ in 0..400 {
+  var pattern = grown(recipe, 0)
+  for seed in 1..=400 {
     locked = with_locks(pattern, List.filled_by(3, _ => rng.below(12)))
     var show = Performance(locked, rng.below(24))
-    show.work_into(grown(locked, recipe, edit rng))
+    show.work_into(grown(recipe, seed, from: locked))
     expect_locks_made(edit show, 18)
     expect show.follows(show.pattern)
     pattern = show.pattern
@@ -94,7 +82,7 @@ test "no lock is missed when changes come faster than she can settle" (
   seed: u8,
 ) {
   var rng = random.new(seed)
-  pattern = grown(pattern_of("3333"), Recipe { balls, highest: 9, length: 8 }, edit rng)
+  pattern = grown(Recipe { balls, highest: 9, length: 8 }, seed)
   var show = Performance(with_locks(pattern, [0, 3]), seed)
   for change in changes {
     next = changed(show.pattern, change, edit rng) else continue
@@ -141,7 +129,7 @@ test "she works her way into new locks whenever there's any way to make them" {
   for before in patterns {
     for after in patterns {
       for mask in 1..16 {
-        locked = with_locks(after, [0, 1, 2, 3].filter(slot => (mask >> slot) % 2 == 1))
+        locked = with_locks(after, slots_in(mask))
         var show = Performance(before, 0)
         is_possible = has_way(show.flights.map(it => it.landing()), locked, 1, 7)
         expect show.can_work_into(locked) == is_possible

@@ -1,9 +1,8 @@
-import random
-import ./growth { Recipe, regrow }
+import ./growth { Recipe }
 import ./keyboard { Key }
 import ./pattern { Balls }
 import ./performance { Performance }
-import ./samples { pattern_of, throws_of }
+import ./samples { pattern_of, throws_of, try_growing }
 import ./tune { melody }
 
 fn offered(pattern: Pattern) -> List<Text> {
@@ -58,8 +57,7 @@ test "every trade of landings is allowed, unless it's too high or touches a lock
   seed: u8,
   locks: (u8?, u8?),
 ) {
-  var rng = random.new(seed)
-  var pattern = regrow(pattern_of("3333"), recipe, edit rng) else return
+  var pattern = try_growing(recipe, seed) else return
   for lock in [locks.0, locks.1] {
     if lock is some(place) { pattern.toggle_lock(Int(place) % pattern.length()) }
   }
@@ -108,8 +106,7 @@ test "in a longer loop, a swap is offered just if its keys or gaps are new" (
   seed: u8,
   odd_one: u8,
 ) {
-  var rng = random.new(seed)
-  grown = regrow(pattern_of("3333"), recipe, edit rng) else return
+  grown = try_growing(recipe, seed) else return
   keys: List<Key> = List.filled_by(
     grown.length(),
     slot => if slot == Int(odd_one) % grown.length() { 8 } else { 7 },

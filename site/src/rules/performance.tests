@@ -1,7 +1,6 @@
-import random
-import ./growth { Recipe, regrow }
+import ./growth { Recipe }
 import ./pattern { Balls, Length }
-import ./samples { pattern_of }
+import ./samples { grown, pattern_of }
 import ./tune { melody, ticks_in_loop }
 
 // Plays one loop from its start, and gives what was heard, as `melody` does.
@@ -16,11 +15,6 @@ fn hear_loop(edit show: Performance) -> List<(Int, Key)> {
   heard
 }
 
-fn any_pattern(balls: Balls, length: Length, seed: u8) -> Pattern {
-  var rng = random.new(seed)
-  regrow(pattern_of("3333"), Recipe { balls, highest: 9, length }, edit rng) else panic("it grows")
-}
-
 test "the balls in play are those that have been thrown and haven't landed" {
   expect Performance(pattern_of("531531"), 2).flights.map(it => (it.thrown, it.beats))
     == [(-3, 5), (0, 5), (1, 3)]
@@ -32,7 +26,7 @@ test "a performance has its pattern's balls, and plays its tune" (
   seed: u8,
   start: u8,
 ) {
-  pattern = any_pattern(balls, length, seed)
+  pattern = grown(Recipe { balls, highest: 9, length }, seed)
   var show = Performance(pattern, start)
   expect show.flights.size == balls
   expect hear_loop(edit show) == melody(pattern)
@@ -44,8 +38,9 @@ test "after any change of pattern, the juggler is in the new one within eighteen
   seeds: (u8, u8),
   start: u8,
 ) {
-  next = any_pattern(balls, lengths.1, seeds.1)
-  var show = Performance(any_pattern(balls, lengths.0, seeds.0), start)
+  first = grown(Recipe { balls, highest: 9, length: lengths.0 }, seeds.0)
+  next = grown(Recipe { balls, highest: 9, length: lengths.1 }, seeds.1)
+  var show = Performance(first, start)
   show.work_into(next)
   for _ in 0..18 * ticks_per_beat { _ = show.step() }
   expect show.follows(next)

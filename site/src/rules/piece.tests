@@ -1,5 +1,5 @@
-import random
-import ./growth { Recipe, regrow }
+import ./growth { Recipe }
+import ./samples { try_growing }
 
 test "a code gives the mood, the tempo, the throws, their keys and their locks" {
   piece = Piece.from_code("spooky.wild.6.5313.bFgl") else panic("it's valid")
@@ -16,8 +16,7 @@ test "any piece is read back from its code" (
   seed: u8,
   locks: List<u8>,
 ) {
-  var rng = random.new(seed)
-  var pattern = regrow(opening().pattern, recipe, edit rng) else return
+  var pattern = try_growing(recipe, seed) else return
   for lock in locks { pattern.toggle_lock(Int(lock) % pattern.length()) }
   piece = Piece { pattern, mood, tempo }
   expect Piece.from_code(piece.code()) == piece

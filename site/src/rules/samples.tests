@@ -1,6 +1,8 @@
 // Patterns, pieces and routines for tests.
+import random
+import ./growth { Recipe, regrow }
 import ./keyboard { Key, hand_on, nearest_in_reach }
-import ./pattern { Pattern, Throw }
+import ./pattern { Pattern, Throw, max_length }
 import ./piece { Piece }
 import ./routine { Act, Routine }
 import ./show { Show }
@@ -17,6 +19,30 @@ pub fn pattern_of(numbers: Str, keys: [Key] = [], highest: Int = 9) -> Pattern {
   throws = throws_of(numbers, keys: keys)
   Pattern.of(throws.sum(throw => throw.beats) / throws.size, highest, throws)
     else panic("{numbers} can't be juggled")
+}
+
+// What `from` regrows into, which is the same each time for one seed. It's none if the recipe can't
+// be juggled around the locks.
+pub fn try_growing(recipe: Recipe, seed: Int, from: Pattern = pattern_of("3333")) -> Pattern? {
+  var rng = random.new(seed)
+  regrow(from, recipe, edit rng)
+}
+
+pub fn grown(recipe: Recipe, seed: Int, from: Pattern = pattern_of("3333")) -> Pattern {
+  try_growing(recipe, seed, from: from) else panic("it grows")
+}
+
+pub fn with_locks(take pattern: Pattern, slots: [Int]) -> Pattern {
+  for slot in slots {
+    if not pattern.throws[slot].is_locked { pattern.toggle_lock(slot) }
+  }
+
+  pattern
+}
+
+// The slots whose bits are set, so that counting up the masks tries every choice of locks.
+pub fn slots_in(mask: Int) -> List<Int> {
+  List.filled_by(max_length, slot => slot).filter(slot => (mask >> slot) % 2 == 1)
 }
 
 pub fn piece_of(code: Str) -> Piece { Piece.from_code(code) else panic("{code} isn't a piece") }

@@ -1,11 +1,9 @@
-import random
-import ./growth { Recipe, regrow }
+import ./growth { Recipe }
 import ./keyboard { hand_on }
 import ./pattern { Balls, Length }
 import ./performance { Flight, Performance }
-import ./piece { opening }
 import ./routine { Loops }
-import ./samples { show_of }
+import ./samples { grown, show_of, with_locks }
 import ./tune { notes, ticks_in_loop }
 
 fn written(words: Str) -> Text { show_of(words).numbers() }
@@ -66,10 +64,8 @@ fn grown_routine(balls: Balls, sketches: [Sketch]) -> Routine {
   var routine = Routine()
   for place, sketch in sketches {
     Sketch { length, highest, mood, tempo, loops, seed } = sketch
-    var rng = random.new(seed)
     recipe = Recipe { balls, highest: max(highest, balls), length }
-    var pattern = regrow(opening().pattern, recipe, edit rng) else panic("it grows")
-    pattern.toggle_lock(rng.below(length))
+    pattern = with_locks(grown(recipe, seed), [Int(seed) % length])
     act = Act { id: "{place}", name: "", piece: Piece(pattern, mood, tempo), loops }
     routine.insert(act) catch _ { panic("it fits") }
   }

@@ -1,9 +1,7 @@
 // Starting a loop on another of its throws.
-import random
-import ./growth { Recipe, regrow }
+import ./growth { Recipe }
 import ./pattern { Pattern }
-import ./piece { opening }
-import ./samples { piece_of }
+import ./samples { piece_of, try_growing }
 import ./tune { melody }
 
 // The numbers and the keys of a piece's code, such as "5313.hfgi".
@@ -45,16 +43,11 @@ test "a start is refused just when a locked beat would get another number or key
   expect started("3333.Hjhl", 3) == "3333.Hlhj"
 }
 
-fn grown(recipe: Recipe, seed: u8) -> Pattern? {
-  var rng = random.new(seed)
-  regrow(opening().pattern, recipe, edit rng)
-}
-
 test "any start has the same numbers round the loop, and the same rhythm" (
   recipe: Recipe,
   seed: u8,
 ) {
-  pattern = grown(recipe, seed) else return
+  pattern = try_growing(recipe, seed) else return
   (numbers, ticks) = (pattern.numbers(), 2 * pattern.length())
   for start in 0..pattern.length() {
     turned = pattern.started_on(start)
