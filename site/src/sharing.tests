@@ -1,3 +1,4 @@
+// Taking what's on the stage away as numbers, a link or a sound file, and opening a link.
 import test_tabs { css, open_blank_tab, open_tab }
 import ./helpers {
   DarkProjector, add_acts, click_all, copied_address, locked_throws, numbers, open_with_shelf,
@@ -5,21 +6,6 @@ import ./helpers {
 import ./stage/projector { Projector }
 
 with test_tabs, Projector = DarkProjector {}
-
-test "the piece on the stage outlasts a reload" {
-  tab = open_tab("/")
-  click_all(tab, ["Regrow", "Smoky"])
-  (throws, tune) = (numbers(tab), tab.name_of(css(".roll")))
-  tab.reload()
-  expect numbers(tab) == throws and tab.name_of(css(".roll")) == tune
-}
-
-test "a draft that can't be read gives way to the opening piece" {
-  tab = open_blank_tab()
-  tab.store(:local, "draft", "sunny.easy.5.5331.hhhh")
-  tab.visit("/")
-  expect numbers(tab) == "753163353453"
-}
 
 test "the pattern is copied as a juggler would write it" {
   tab = open_tab("/")
@@ -41,37 +27,6 @@ test "a link opens the same piece for a friend" {
   grown = numbers(friend)
   friend.reload()
   expect numbers(friend) == grown
-}
-
-test "opening a link doesn't lose the piece that was on the stage" {
-  tab = open_tab("/")
-  tab.click("Regrow")
-  own = numbers(tab)
-  tab.visit("/?piece=sunny.easy.5.5313.hhhh")
-  expect numbers(tab) == "5313"
-  expect tab.is_visible("Opened a shared piece. Undo brings back your own.")
-  tab.click("Undo")
-  expect numbers(tab) == own
-}
-
-test "Undo still brings back her own piece after a link's page is reloaded" {
-  tab = open_tab("/")
-  tab.click("Regrow")
-  own = numbers(tab)
-  tab.visit("/?piece=sunny.easy.5.5313.hhhh")
-  tab.reload()
-  expect numbers(tab) == "5313" and tab.is_enabled("Undo")
-  tab.click("Undo")
-  expect numbers(tab) == own
-}
-
-test "a link that opens in another tab doesn't take the place of her own piece" {
-  tab = open_tab("/")
-  tab.click("Regrow")
-  own = numbers(tab)
-  open_tab("/?piece=sunny.easy.5.5313.hhhh").close()
-  tab.reload()
-  expect numbers(tab) == own and numbers(open_tab("/")) == own
 }
 
 test "a link to a pattern that can't be juggled is refused" {

@@ -2,10 +2,10 @@
 // of those would outlast closing every tab, and nothing is shelved unasked without cause.
 import random { Rng }
 import test_tabs { BrowserTab, css, open_tab }
-import ./helpers { DarkProjector, click_if_offered, piece_in, shelf_names }
-import ./rules/piece { opening }
-import ./rules/samples { code_of }
-import ./stage/projector { Projector }
+import ../helpers { DarkProjector, click_if_offered, piece_in, shelf_names }
+import ../rules/piece { opening }
+import ../rules/samples { code_of }
+import ../stage/projector { Projector }
 
 with test_tabs, Projector = DarkProjector {}
 

@@ -1,10 +1,25 @@
 // The piece that she's working on outlasts reloads, links and whatever happens in another tab.
 import random
-import test_tabs { BrowserTab, css, open_tab }
-import ./helpers { DarkProjector, numbers }
-import ./stage/projector { Projector }
+import test_tabs { BrowserTab, css, open_blank_tab, open_tab }
+import ../helpers { DarkProjector, click_all, numbers }
+import ../stage/projector { Projector }
 
 with test_tabs, Projector = DarkProjector {}
+
+test "the piece on the stage outlasts a reload" {
+  tab = open_tab("/")
+  click_all(tab, ["Regrow", "Smoky"])
+  (throws, tune) = (numbers(tab), tab.name_of(css(".roll")))
+  tab.reload()
+  expect numbers(tab) == throws and tab.name_of(css(".roll")) == tune
+}
+
+test "a draft that can't be read gives way to the opening piece" {
+  tab = open_blank_tab()
+  tab.store(:local, "draft", "sunny.easy.5.5331.hhhh")
+  tab.visit("/")
+  expect numbers(tab) == "753163353453"
+}
 
 type Link = tower | fountain | damaged
 

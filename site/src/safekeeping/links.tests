@@ -1,37 +1,65 @@
 // Trying out a friend's link never costs her the piece that she was working on.
 import test_tabs { BrowserTab, css, open_blank_tab, open_tab, wait }
-import ./helpers {
-  DarkProjector, cards, click_all, click_if_offered, locked_throws, numbers, piece_in,
+import ../helpers {
+  DarkProjector, cards, click_all, click_if_offered, locked_throws, numbers, piece_in, shelf_names,
 }
-import ./stage/projector { Projector }
+import ../stage/projector { Projector }
+import ./steps { friends_link, her_piece, make_hers }
 
 with test_tabs, Projector = DarkProjector {}
 
-const link = "/?piece=smoky.easy.5.5313.hfgi"
-
-// The opening piece, made Dreamy and with beat 2 locked.
-const hers = "dreamy.lively.7.753163353453.kMeibhfgeijh"
-const kept_notice = "Your own piece is on your shelf, as “Dreamy no. 1”."
+const kept_notice = "Your own piece is on your shelf, as “Smoky no. 1”."
 
 const lost_notice =
   "Your own piece wasn’t kept, since the shelf couldn’t be saved. Undo still has it."
 
-test "changing a friend's piece puts hers on the shelf, whole, and says so" {
+test "opening a link doesn't lose the piece that was on the stage" {
   tab = open_tab("/")
-  click_all(tab, ["Dreamy", "Lock beat 2"])
-  tab.visit(link)
-  expect cards(tab).is_empty()
-  tab.click("Study")
-  expect tab.is_visible("Perform Dreamy no. 1") and tab.is_visible(kept_notice)
-  tab.click("Wild")
-  tab.reload()
-  expect numbers(tab) == "5313" and piece_in(tab).code() == "smoky.wild.5.5313.hfgi"
-  expect cards(tab) == ["4 balls · Dreamy · Lively"]
-  tab.click("Perform Dreamy no. 1")
-  expect piece_in(tab).code() == hers and locked_throws(tab) == ["5"]
+  tab.click("Regrow")
+  own = numbers(tab)
+  tab.visit("/?piece=sunny.easy.5.5313.hhhh")
+  expect numbers(tab) == "5313"
+  expect tab.is_visible("Opened a shared piece. Undo brings back your own.")
+  tab.click("Undo")
+  expect numbers(tab) == own
 }
 
-fn open_link_over(own: Str, address: Str = link) -> BrowserTab {
+test "Undo still brings back her own piece after a link's page is reloaded" {
+  tab = open_tab("/")
+  tab.click("Regrow")
+  own = numbers(tab)
+  tab.visit("/?piece=sunny.easy.5.5313.hhhh")
+  tab.reload()
+  expect numbers(tab) == "5313" and tab.is_enabled("Undo")
+  tab.click("Undo")
+  expect numbers(tab) == own
+}
+
+test "a link that opens in another tab doesn't take the place of her own piece" {
+  tab = open_tab("/")
+  tab.click("Regrow")
+  own = numbers(tab)
+  open_tab("/?piece=sunny.easy.5.5313.hhhh").close()
+  tab.reload()
+  expect numbers(tab) == own and numbers(open_tab("/")) == own
+}
+
+test "changing a friend's piece puts hers on the shelf, whole, and says so" {
+  tab = open_tab("/")
+  make_hers(tab)
+  tab.visit(friends_link)
+  expect cards(tab).is_empty()
+  tab.click("Study")
+  expect tab.is_visible("Perform Smoky no. 1") and tab.is_visible(kept_notice)
+  tab.click("Wild")
+  tab.reload()
+  expect numbers(tab) == "5313" and piece_in(tab).code() == "fiery.wild.5.5313.hfgi"
+  expect cards(tab) == ["4 balls · Smoky · Lively"]
+  tab.click("Perform Smoky no. 1")
+  expect piece_in(tab).code() == her_piece and locked_throws(tab) == ["5"]
+}
+
+fn open_link_over(own: Str, address: Str = friends_link) -> BrowserTab {
   tab = open_blank_tab()
   tab.store(:local, "draft", own)
   tab.visit(address)
@@ -39,41 +67,41 @@ fn open_link_over(own: Str, address: Str = link) -> BrowserTab {
 }
 
 test "every way to change a friend's piece puts hers on the shelf" {
-  tab = open_link_over(hers, address: "/?piece=smoky.easy.5.5313.hFgi")
+  tab = open_link_over(her_piece, address: "/?piece=fiery.easy.5.5313.hFgi")
   steps = each<List<Text>>(
-    ["Fiery"],
+    ["Dreamy"],
     ["Regrow"],
     ["4 balls"],
     ["Throws up to 6"],
     ["8 beats"],
     ["Lock beat 1"],
     ["Unlock all"],
-    ["Beat 1: 5", "Aim at D5"],
+    ["Beat 1: 5", "Aim at D♭5"],
     [css(".offer:first-of-type")],
     ["531"],
     ["Undo", "Redo"],
   )
   click_all(tab, steps)
   expect tab.is_visible(kept_notice) and cards(tab).size == 1
-  tab.click("Perform Dreamy no. 1")
-  expect piece_in(tab).code() == hers
+  tab.click("Perform Smoky no. 1")
+  expect piece_in(tab).code() == her_piece
 }
 
 type Step = change | undo | redo | keep | perform | remove | reload | follow_link | new_tab
 type Session = List<Step> where it.size <= 7
 
-// Hers is the only Dreamy piece in these sessions.
-fn copies_of_hers(tab: BrowserTab) -> Int { cards(tab).count(card => card.contains("Dreamy")) }
+// Hers is the only Smoky piece in these sessions.
+fn copies_of_hers(tab: BrowserTab) -> Int { cards(tab).count(card => card.contains("Smoky")) }
 
-fn is_hers_the_draft(tab: BrowserTab) -> Bool { tab.stored(:local, "draft") == hers }
+fn is_hers_the_draft(tab: BrowserTab) -> Bool { tab.stored(:local, "draft") == her_piece }
 
 // Hers goes on the shelf just when something takes its place, and she keeps only the other pieces.
 fn expect_hers_safe(session: [Step]) {
-  var tab = open_link_over(hers)
+  var tab = open_link_over(her_piece)
   for step in session {
     (was_draft, copies) = (is_hers_the_draft(tab), copies_of_hers(tab))
     (shown, was_link) = (piece_in(tab), tab.address() != "/")
-    if shown.code() == hers and step is :change | :keep | :perform { continue }
+    if shown.code() == her_piece and step is :change | :keep | :perform { continue }
     match step {
       :change => tab.click(if shown.tempo == :study { "Wild" } else { "Study" })
       :undo => click_if_offered(tab, "Undo")
@@ -82,10 +110,10 @@ fn expect_hers_safe(session: [Step]) {
       :perform => click_if_offered(tab, css(".shelf li:last-child .perform"))
       :remove => click_if_offered(tab, css(".shelf li:first-child .icon"))
       :reload => tab.reload()
-      :follow_link => tab.visit(link)
+      :follow_link => tab.visit(friends_link)
       :new_tab => {
         tab.close()
-        tab = open_tab(if was_link { link } else { "/" })
+        tab = open_tab(if was_link { friends_link } else { "/" })
       }
     }
 
@@ -109,37 +137,47 @@ test "if she leaves the link and comes back by Redo, hers is shelved even a seco
 }
 
 test "opening a piece from the shelf in place of a link puts hers there too" {
-  tab = open_link_over(hers)
-  click_all(tab, ["Fiery", "Keep this piece", "Remove Dreamy no. 1", "Undo", "Undo"])
-  tab.visit(link)
-  tab.click("Perform Fiery no. 2")
-  expect tab.is_visible("Your own piece is on your shelf, as “Dreamy no. 3”.")
-  expect cards(tab) == ["4 balls · Dreamy · Lively", "3 balls · Fiery · Easy"]
+  tab = open_link_over(her_piece)
+  click_all(tab, ["Dreamy", "Keep this piece", "Remove Smoky no. 1", "Undo", "Undo"])
+  tab.visit(friends_link)
+  tab.click("Perform Dreamy no. 2")
+  expect tab.is_visible("Your own piece is on your shelf, as “Smoky no. 3”.")
+  expect cards(tab) == ["4 balls · Smoky · Lively", "3 balls · Dreamy · Easy"]
+}
+
+test "a link shelves hers even if she has removed it from the shelf" {
+  tab = open_tab("/")
+  make_hers(tab)
+  click_all(tab, ["Keep this piece", "Remove Smoky no. 1"])
+  tab.visit(friends_link)
+  tab.click("Wild")
+  expect shelf_names(tab) == ["Smoky no. 2"]
+  expect tab.is_visible("Your own piece is on your shelf, as “Smoky no. 2”.")
 }
 
 test "nothing is added if she goes straight back, or if hers is on the shelf already" {
   tab = open_tab("/")
-  tab.click("Dreamy")
+  tab.click("Smoky")
   own = piece_in(tab)
-  tab.visit(link)
+  tab.visit(friends_link)
   tab.click("Undo")
   expect piece_in(tab) == own and cards(tab).is_empty()
   tab.click("Keep this piece")
-  tab.visit(link)
+  tab.visit(friends_link)
   tab.click("Study")
   expect cards(tab).size == 1 and not tab.is_visible(kept_notice)
 }
 
 test "nothing is added if hers is the opening piece, or the linked one, or she has none" {
-  tab = open_tab(each("/", link))
-  if each(false, true) { tab.store(:session, "draft", "smoky.easy.5.5313.hfgi") }
-  tab.visit(link)
+  tab = open_tab(each("/", friends_link))
+  if each(false, true) { tab.store(:session, "draft", "fiery.easy.5.5313.hfgi") }
+  tab.visit(friends_link)
   tab.click("Study")
   expect piece_in(tab).tempo == :study and cards(tab).is_empty()
 }
 
 test "nothing is added while she only watches, or once she's back at work on her own" {
-  tab = open_link_over(hers)
+  tab = open_link_over(her_piece)
   click_all(tab, ["Pause", "Beat 1: 5", "Easy", "Copy a link"])
   tab.reload()
   click_all(tab, ["Undo", "Regrow", "Undo", "Redo"])
@@ -147,15 +185,15 @@ test "nothing is added while she only watches, or once she's back at work on her
 }
 
 test "two tabs that each change a link shelve her piece once, and the first change once" {
-  (one, other) = (open_link_over(hers), open_tab(link))
+  (one, other) = (open_link_over(her_piece), open_tab(friends_link))
   one.click("Study")
   other.click("Wild")
-  expect cards(one) == ["3 balls · Smoky · Study", "4 balls · Dreamy · Lively"]
+  expect cards(one) == ["3 balls · Fiery · Study", "4 balls · Smoky · Lively"]
   expect cards(other) == cards(one)
 }
 
 test "if the shelf can't be saved, the change goes ahead, and she's told that Undo has hers" {
-  tab = open_link_over(hers)
+  tab = open_link_over(her_piece)
   tab.set_storage_full(true)
   tab.click("Study")
   expect tab.texts(css(".settings [aria-pressed=true]")).has("Study")
@@ -171,20 +209,20 @@ test "if the shelf can't be saved, the change goes ahead, and she's told that Un
   tab.click("Redo")
   expect tab.is_visible(kept_notice)
   tab.reload()
-  expect cards(tab) == ["4 balls · Dreamy · Lively"]
+  expect cards(tab) == ["4 balls · Smoky · Lively"]
 }
 
 test "a full shelf gives no warning about a piece that's safely on it" {
-  tab = open_link_over(hers)
+  tab = open_link_over(her_piece)
   click_all(tab, ["Undo", "Keep this piece"])
-  tab.visit(link)
+  tab.visit(friends_link)
   tab.set_storage_full(true)
   click_all(tab, ["Keep this piece", "Study"])
   expect not tab.is_visible(lost_notice)
 }
 
 test "on a phone, the notice of a failed save doesn't cover the warning about her piece" {
-  tab = open_link_over(hers)
+  tab = open_link_over(her_piece)
   tab.click("Pause")
   wait(10s)
   tab.resize(360, 740)

@@ -1,85 +1,10 @@
-// Neither a kept piece nor another tab costs her the piece that she was working on.
+// A change in one tab never costs her the piece that she made in another.
 import test_tabs { BrowserTab, css, open_tab, wait }
-import ./helpers {
-  DarkProjector, click_all, expect_one_piece_shown, locked_throws, piece_in, shelf_names,
-}
-import ./stage/projector { Projector }
+import ../helpers { DarkProjector, click_all, expect_one_piece_shown, piece_in, shelf_names }
+import ../stage/projector { Projector }
+import ./steps { friends_link, her_piece, make_hers }
 
 with test_tabs, Projector = DarkProjector {}
-
-const hers = "smoky.lively.7.753163353453.kMeibhfgeijh"
-
-fn make_hers(tab: BrowserTab) { click_all(tab, ["Smoky", "Lock beat 2"]) }
-
-// The opening piece is on the shelf as "Sunny no. 1", and hers is on the stage.
-fn open_beside_kept() -> BrowserTab {
-  tab = open_tab("/")
-  tab.click("Keep this piece")
-  make_hers(tab)
-  tab
-}
-
-test "performing a kept piece puts hers on the shelf, once, and she can still weed it" {
-  tab = open_beside_kept()
-  tab.click("Perform Sunny no. 1")
-  expect tab.is_visible("Your own piece is on your shelf, as “Smoky no. 2”.")
-  tab.reload()
-  click_all(tab, ["Perform Smoky no. 2", "Perform Sunny no. 1", "Perform Smoky no. 2"])
-  expect shelf_names(tab) == ["Smoky no. 2", "Sunny no. 1"] and piece_in(tab).code() == hers
-  click_all(tab, ["Remove Smoky no. 2", "Perform Sunny no. 1"])
-  expect shelf_names(tab) == ["Sunny no. 1"]
-}
-
-test "a piece that she removed stays off the shelf until she has changed it" {
-  tab = open_beside_kept()
-  click_all(tab, ["Wild", "Keep this piece", "Lively", "Keep this piece"])
-  remover = [tab, open_tab("/")][each(0, 1)]
-  click_all(remover, ["Remove Smoky no. 3", "Remove Smoky no. 2"])
-  if each(false, true) { tab.reload() }
-  changes = each<List<Str>>([], ["Easy"], ["Easy", "Lively"])
-  click_all(tab, changes + ["Perform Sunny no. 1"])
-  expect shelf_names(tab)
-    == if changes.is_empty() { ["Sunny no. 1"] } else { ["Smoky no. 4", "Sunny no. 1"] }
-}
-
-test "Undo and Redo count as changing a piece that she removed" {
-  tab = open_beside_kept()
-  click_all(tab, ["Keep this piece", "Remove Smoky no. 2", "Undo", "Redo", "Perform Sunny no. 1"])
-  expect shelf_names(tab) == ["Smoky no. 3", "Sunny no. 1"]
-}
-
-test "hers is shelved even if she's looking at it through its own link" {
-  tab = open_beside_kept()
-  tab.visit("/?piece={hers}")
-  tab.click("Perform Sunny no. 1")
-  expect shelf_names(tab) == ["Smoky no. 2", "Sunny no. 1"]
-}
-
-test "if the shelf can't be saved, the kept piece is performed, and Undo has hers" {
-  tab = open_beside_kept()
-  tab.click("Pause")
-  tab.set_storage_full(true)
-  tab.click("Perform Sunny no. 1")
-  expect tab.count(css(".locked .throw")) == 0
-  wait(1m)
-  expect tab.is_visible(
-    "Your own piece wasn’t kept, since the shelf couldn’t be saved. Undo still has it."
-  )
-  tab.click("Undo")
-  expect locked_throws(tab) == ["5"]
-}
-
-const link = "/?piece=fiery.easy.5.5313.hfgi"
-
-test "a link shelves hers even if she has removed it from the shelf" {
-  tab = open_tab("/")
-  make_hers(tab)
-  click_all(tab, ["Keep this piece", "Remove Smoky no. 1"])
-  tab.visit(link)
-  tab.click("Wild")
-  expect shelf_names(tab) == ["Smoky no. 2"]
-  expect tab.is_visible("Your own piece is on your shelf, as “Smoky no. 2”.")
-}
 
 fn notice_of(name: Str) -> Text { "Your piece from another tab is on your shelf, as “{name}”." }
 
@@ -93,8 +18,10 @@ fn open_older_tab() -> BrowserTab {
 
 test "a change in an older tab shelves the piece that it saves over, and later ones add nothing" {
   tab = open_older_tab()
-  (address, code) =
-    each((none, "sunny.wild.7.753163353453.kmeibhfgeijh"), (some(link), "fiery.wild.5.5313.hfgi"))
+  (address, code) = each(
+    (none, "sunny.wild.7.753163353453.kmeibhfgeijh"),
+    (some(friends_link), "fiery.wild.5.5313.hfgi"),
+  )
   if address is some(it) { tab.visit(it) }
   tab.click("Wild")
   expect piece_in(tab).code() == code and tab.is_visible(notice_of("Smoky no. 1"))
@@ -104,7 +31,7 @@ test "a change in an older tab shelves the piece that it saves over, and later o
   open_tab("/").click("Regrow")
   expect shelf_names(tab) == ["Smoky no. 1"]
   tab.click("Perform Smoky no. 1")
-  expect piece_in(tab).code() == hers
+  expect piece_in(tab).code() == her_piece
 }
 
 test "performing the routine shelves nothing, but leaving it by a change does" {
@@ -124,14 +51,14 @@ test "performing the routine shelves nothing, but leaving it by a change does" {
 test "a link that waited in its own tab shelves her latest piece, and the one that Undo has" {
   first = open_tab("/")
   first.click("Dreamy")
-  second = open_tab(link)
+  second = open_tab(friends_link)
   make_hers(first)
   first.close()
   second.click("Wild")
   expect second.is_visible(notice_of("Smoky no. 2"))
   expect shelf_names(second) == ["Smoky no. 2", "Dreamy no. 1"]
   second.click("Perform Smoky no. 2")
-  expect piece_in(second).code() == hers
+  expect piece_in(second).code() == her_piece
 }
 
 test "going between two open tabs adds a card each time, unless they've come to the same piece" {
@@ -156,7 +83,7 @@ test "another tab's piece isn't shelved if it's the opening piece, or is there a
 
 test "a link to the other tab's piece shelves it only if she leaves it without working from it" {
   tab = open_older_tab()
-  tab.visit("/?piece={hers}")
+  tab.visit("/?piece={her_piece}")
   (step, names) = each<(Str, List<Text>)>(("Wild", []), ("Undo", ["Smoky no. 1"]))
   tab.click(step)
   expect shelf_names(tab) == names
@@ -171,7 +98,7 @@ test "if the shelf can't be saved, the change goes ahead, and one warning has th
   wait(1m)
   [warning] = tab.texts(css(".toast")) else panic("there should be just one")
   expect warning.starts_with("Your piece from another tab wasn’t kept, since the shelf couldn’t")
-  expect warning.contains("/?piece={hers}") and not warning.contains("Undo")
+  expect warning.contains("/?piece={her_piece}") and not warning.contains("Undo")
 
   // The draft couldn't be saved either, so it isn't too late.
   tab.set_storage_full(false)
