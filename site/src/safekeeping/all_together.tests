@@ -1,39 +1,44 @@
-// Random sessions, with a ledger of the pieces that she has made and hasn't herself given up. Each
-// of those would outlast closing every tab, and nothing is shelved unasked without cause.
+// Links, kept pieces and tabs in one random session, with a ledger of the pieces that she has made
+// and hasn't herself given up. Each of those would outlast closing every tab, and nothing is
+// shelved unasked without cause.
 import random { Rng }
 import test_tabs { BrowserTab, css, open_tab }
-import ../helpers { DarkProjector, click_if_offered, piece_in, shelf_names }
+import ../helpers { DarkProjector, piece_in, shelf_names }
 import ../rules/piece { opening }
 import ../rules/samples { code_of }
 import ../stage/projector { Projector }
+import ./common { Move, make_move }
 
 with test_tabs, Projector = DarkProjector {}
 
-type Step = regrow | undo | redo | keep | perform | remove | reload | link | go_home | reopen
+// Making a piece and performing one are the likeliest.
+const moves = [
+  Move { step: :change },
+  Move { step: :undo },
+  Move { step: :redo },
+  Move { step: :keep },
+  Move { step: :perform },
+  Move { step: :remove },
+  Move { step: :reload },
+  Move { step: :visit, address: "/?piece={code_of("C")}" },
+  Move { step: :visit, address: "/" },
+  Move { step: :reopen },
+  Move { step: :change },
+  Move { step: :change },
+  Move { step: :change },
+  Move { step: :perform },
+  Move { step: :perform },
+]
 
-const steps: List<Step> = Step.all + [:regrow, :regrow, :regrow, :perform, :perform]
-
-fn take_step(edit tab: BrowserTab, step: Step, owed: [Text], edit rng: Rng) {
-  card = ".shelf li:nth-child({1 + rng.below(max(shelf_names(tab).size, 1))})"
-  match step {
-    :regrow => tab.click("Regrow")
-    :undo => click_if_offered(tab, "Undo")
-    :redo => click_if_offered(tab, "Redo")
-    :keep => tab.press("k")
-    :perform => click_if_offered(tab, css("{card} .perform"))
-    :remove => click_if_offered(tab, css("{card} .icon"))
-    :reload => tab.reload()
-    :link => {
-      // It's a friend's, or one to her own latest piece.
-      code = if rng.below(2) == 0 and owed.last() is some(latest) { latest } else { code_of("C") }
-      tab.visit("/?piece={code}")
-    }
-    :go_home => tab.visit("/")
-    :reopen => {
-      tab.close()
-      tab = open_tab("/")
-    }
+// Half the time, a link is to her own latest piece in place of a friend's.
+fn draw_move(tab: BrowserTab, owed: [Text], edit rng: Rng) -> Move {
+  var move = moves[rng.below(moves.size)]
+  move.card = 1 + rng.below(max(shelf_names(tab).size, 1))
+  if move.address != "/" and rng.below(2) == 0 and owed.last() is some(latest) {
+    move.address = "/?piece={latest}"
   }
+
+  move
 }
 
 fn is_shelved(tab: BrowserTab, code: Str) -> Bool {
@@ -48,15 +53,17 @@ fn expect_ledger_kept(tab_count: Int, seed: Int) {
   var owed = List<Text>(), last_saver = 0
   tabs[0].click("Keep this piece")
   for _ in 0..40 {
-    (place, step) = (rng.below(tab_count), steps[rng.below(steps.size)])
+    place = rng.below(tab_count)
     edit tab = tabs[place]
+    move = draw_move(tab, owed, edit rng)
+    step = move.step
     (before, was_link, names) = (piece_in(tab).code(), tab.address() != "/", shelf_names(tab))
     shelved = owed.filter(code => is_shelved(tab, code))
     is_behind = last_saver != place and (was_link or shared_draft(tab) != before)
-    take_step(edit tab, step, owed, edit rng)
+    make_move(edit tab, move)
 
     after = piece_in(tab).code()
-    is_change = step is :regrow | :undo | :redo | :perform and after != before
+    is_change = step is :change | :undo | :redo | :perform and after != before
     if is_change { last_saver = place }
     if is_change and step != :perform {
       // She gives up the piece that she changes, but not one whose link she only looked at.
@@ -69,7 +76,7 @@ fn expect_ledger_kept(tab_count: Int, seed: Int) {
     expect owed.filter(code => not is_shelved(tab, code) and shared_draft(tab) != code) == []
     for name in shelf_names(tab) {
       if names.has(name) or step == :keep { continue }
-      expect is_change and (is_behind or step is :perform | :redo or (was_link and step == :regrow))
+      expect is_change and (is_behind or step is :perform | :redo or (was_link and step == :change))
       expect tab.has_text(css(".toasts"), "is on your shelf, as “{name}”.")
     }
   }

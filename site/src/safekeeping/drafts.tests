@@ -3,6 +3,7 @@ import random
 import test_tabs { BrowserTab, css, open_blank_tab, open_tab }
 import ../helpers { DarkProjector, click_all, numbers }
 import ../stage/projector { Projector }
+import ./common { Move, make_move }
 
 with test_tabs, Projector = DarkProjector {}
 
@@ -21,19 +22,16 @@ test "a draft that can't be read gives way to the opening piece" {
   expect numbers(tab) == "753163353453"
 }
 
-type Link = tower | fountain | damaged
-
-table address(link: Link) -> Str {
-  :tower    => "/?piece=sunny.easy.5.5313.hhhh"
-  :fountain => "/?piece=smoky.easy.5.4444.efgh"
-  :damaged  => "/?piece=sunny.easy.5.5331.hhhh"
-}
-
-type Step = regrow | undo | reload | follow(Link) | go_home | close_and_reopen
-
-const steps: List<Step> = [
-  :regrow, :undo, :reload, :follow(:tower), :follow(:fountain), :follow(:damaged), :go_home,
-  :close_and_reopen,
+const moves = [
+  Move { step: :change },
+  Move { step: :undo },
+  Move { step: :reload },
+  Move { step: :visit, address: "/?piece=sunny.easy.5.5313.hhhh" },
+  Move { step: :visit, address: "/?piece=smoky.easy.5.4444.efgh" },
+  // This link is damaged.
+  Move { step: :visit, address: "/?piece=sunny.easy.5.5331.hhhh" },
+  Move { step: :visit, address: "/" },
+  Move { step: :reopen },
 ]
 
 // `own` is the piece that she last made in this tab, or else the one that it opened on.
@@ -46,34 +44,28 @@ fn open_desk() -> Desk {
   Desk { tab, own: shown(tab) }
 }
 
-fn expect_nothing_lost(session: [(Bool, Step)]) {
+// Each move is made in the second of two tabs, or else the first.
+fn expect_nothing_lost(session: [(Bool, Move)]) {
   var desks = [open_desk(), open_desk()]
   var latest = desks[0].own
-  for (is_second, step) in session {
+  for (is_second, move) in session {
     edit desk = desks[Int(is_second)]
     before = shown(desk.tab)
-    match step {
-      :regrow | :undo => {
-        if step == :undo and before == desk.own and desk.tab.is_disabled("Undo") { continue }
-        desk.tab.click(if step == :undo { "Undo" } else { "Regrow" })
-        if step == :undo and before != desk.own { expect shown(desk.tab) == desk.own }
-        desk.own = shown(desk.tab)
-        latest = desk.own
+    if move.step == :undo and before == desk.own and desk.tab.is_disabled("Undo") { continue }
+    make_move(edit desk.tab, move)
+    after = shown(desk.tab)
+    match move.step {
+      :change | :undo => {
+        if move.step == :undo and before != desk.own { expect after == desk.own }
+        (desk.own, latest) = (after, after)
       }
-      :reload => {
-        desk.tab.reload()
-        expect shown(desk.tab) == before
+      :reload => expect after == before
+      :visit if move.address == "/" => expect after == desk.own
+      :reopen => {
+        expect after == latest
+        desk.own = after
       }
-      :follow(link) => desk.tab.visit(address(link))
-      :go_home => {
-        desk.tab.visit("/")
-        expect shown(desk.tab) == desk.own
-      }
-      :close_and_reopen => {
-        desk.tab.close()
-        desk = open_desk()
-        expect desk.own == latest
-      }
+      else => {}
     }
   }
 
@@ -89,9 +81,9 @@ fn expect_nothing_lost(session: [(Bool, Step)]) {
 test "each tab keeps its own piece, and a new tab has the last one that she changed" {
   set_time_limit(120s)
   var rng = random.new(each(0..5))
-  expect_nothing_lost(List.filled_by(30, _ => (rng.below(2) == 1, steps[rng.below(steps.size)])))
+  expect_nothing_lost(List.filled_by(30, _ => (rng.below(2) == 1, moves[rng.below(moves.size)])))
 }
 
 test "a change in one tab leaves the other's piece alone" {
-  expect_nothing_lost([(false, :regrow)])
+  expect_nothing_lost([(false, Move { step: :change })])
 }

@@ -1,10 +1,8 @@
 // Trying out a friend's link never costs her the piece that she was working on.
 import test_tabs { BrowserTab, css, open_blank_tab, open_tab, wait }
-import ../helpers {
-  DarkProjector, cards, click_all, click_if_offered, locked_throws, numbers, piece_in, shelf_names,
-}
+import ../helpers { DarkProjector, cards, click_all, locked_throws, numbers, piece_in, shelf_names }
 import ../stage/projector { Projector }
-import ./steps { friends_link, her_piece, make_hers }
+import ./common { Move, Step, friends_link, her_piece, make_hers, make_move }
 
 with test_tabs, Projector = DarkProjector {}
 
@@ -87,8 +85,18 @@ test "every way to change a friend's piece puts hers on the shelf" {
   expect piece_in(tab).code() == her_piece
 }
 
-type Step = change | undo | redo | keep | perform | remove | reload | follow_link | new_tab
 type Session = List<Step> where it.size <= 7
+
+// She performs the oldest card and removes the newest, and reopens a tab where it was.
+fn move_for(tab: BrowserTab, step: Step) -> Move {
+  match step {
+    :change => Move { step, button: if piece_in(tab).tempo == :study { "Wild" } else { "Study" } }
+    :perform => Move { step, card: cards(tab).size }
+    :visit => Move { step, address: friends_link }
+    :reopen => Move { step, address: tab.address() }
+    else => Move { step }
+  }
+}
 
 // Hers is the only Smoky piece in these sessions.
 fn copies_of_hers(tab: BrowserTab) -> Int { cards(tab).count(card => card.contains("Smoky")) }
@@ -102,21 +110,8 @@ fn expect_hers_safe(session: [Step]) {
     (was_draft, copies) = (is_hers_the_draft(tab), copies_of_hers(tab))
     (shown, was_link) = (piece_in(tab), tab.address() != "/")
     if shown.code() == her_piece and step is :change | :keep | :perform { continue }
-    match step {
-      :change => tab.click(if shown.tempo == :study { "Wild" } else { "Study" })
-      :undo => click_if_offered(tab, "Undo")
-      :redo => click_if_offered(tab, "Redo")
-      :keep => tab.press("k")
-      :perform => click_if_offered(tab, css(".shelf li:last-child .perform"))
-      :remove => click_if_offered(tab, css(".shelf li:first-child .icon"))
-      :reload => tab.reload()
-      :follow_link => tab.visit(friends_link)
-      :new_tab => {
-        tab.close()
-        tab = open_tab(if was_link { friends_link } else { "/" })
-      }
-    }
-
+    move = move_for(tab, step)
+    make_move(edit tab, move)
     if was_draft and not is_hers_the_draft(tab) and (was_link or step == :redo) {
       expect copies_of_hers(tab) == 1
     } else if was_draft and step != :remove {

@@ -2,7 +2,7 @@
 import test_tabs { BrowserTab, css, open_tab, wait }
 import ../helpers { DarkProjector, click_all, expect_one_piece_shown, piece_in, shelf_names }
 import ../stage/projector { Projector }
-import ./steps { friends_link, her_piece, make_hers }
+import ./common { friends_link, her_piece, make_hers }
 
 with test_tabs, Projector = DarkProjector {}
 
